@@ -1,0 +1,121 @@
+// The stripboard: its days, its scenes, and where each scene's strip sits.
+import idmap { Groups, Id, NamedIdMap }
+import unicode
+import ./pages { Eighths }
+
+pub data Scene {
+  number: Text,
+  set: Text,
+  cast: List<Size> = [],
+  length: Eighths,
+  notes: List<Text> = [],
+}
+
+pub data Day { name: Text, is_locked: Bool = false, notes: List<Text> = [] }
+
+pub type Place = day(Id<Day>) | shelf
+
+// The strips in one place, from first to last, and their length together.
+pub data Section { place: Place, strips: List<Id<Scene>> = [], total: Eighths = 0 }
+
+// Days and scenes are known by the `unicode.name_key` of their names and numbers. Neither is ever
+// removed, so a day's position in `days` is its position in the calendar.
+pub type Board {
+  pub readonly days: NamedIdMap<Text, Day> = NamedIdMap.new(),
+  pub readonly scenes: NamedIdMap<Text, Scene> = NamedIdMap.new(),
+  // A scene that's in no day's group is on the shelf.
+  pub readonly homes: Groups<Day, Scene> = Groups.new(),
+  // A group doesn't keep its order, so this does. Only the order of strips that share a place
+  // matters: those of different places may be mixed here.
+  pub readonly order: List<Id<Scene>> = [],
+  // The name of the character that each cast number stands for.
+  pub characters: Map<Size, Text> = Map(),
+  pub notes: List<Text> = [],
+  pub shelf_notes: List<Text> = [],
+}
+  claim @homes.joins(@days.by_id, @scenes.by_id)
+  // Every scene has exactly one strip, and every strip has a scene.
+  claim every id: Id<Scene> { @order.count_of(id) == Int(@scenes.has(id)) }
+
+pub fn Board.new() -> Board { Board {} }
+
+pub fn Board.has_place(self, place: Place) -> Bool {
+  match place {
+    :day(day) => @days.has(day)
+    :shelf => true
+  }
+}
+
+pub fn Board.place_of(self, strip: Id<Scene>) -> Place {
+  if @homes.owner_of(strip) is some(day) { :day(day) } else { :shelf }
+}
+
+pub fn Board.name_of(self, place: Place) -> Str {
+  match place {
+    :day(day) => @days.at(day).name
+    :shelf => "Shelf"
+  }
+}
+
+pub fn Board.find_day(self, name: Str) -> Id<Day>? { @days.find(unicode.name_key(name)) }
+
+pub fn Board.find_scene(self, number: Str) -> Id<Scene>? { @scenes.find(unicode.name_key(number)) }
+
+// Adds a day after the last one. Returns none if its name is taken.
+pub fn Board.add_day(edit self, take day: Day) -> Id<Day>? {
+  key = unicode.name_key(day.name)
+  @days.add(key, day)
+}
+
+// Adds a scene as the last strip in a place. Returns none if its number is taken.
+pub fn Board.add_scene(edit self, take scene: Scene, place: Place) -> Id<Scene>? {
+  require @has_place(place)
+
+  key = unicode.name_key(scene.number)
+  strip = try @scenes.add(key, scene)
+  if place is :day(day) { @homes.put(day, strip) }
+  @order.push(strip)
+  strip
+}
+
+// Returns a place's position in `sections`.
+pub fn Board.position_of(self, place: Place) -> Size {
+  match place {
+    :day(day) => @days.by_id.position_of(day)
+    :shelf => @days.by_id.size()
+  }
+}
+
+pub fn Board.place_at(self, position: Size) -> Place {
+  if position < @days.by_id.size() { :day(@days.by_id.id_at(position)) } else { :shelf }
+}
+
+// Returns a section for each day in calendar order, and then one for the shelf.
+pub fn Board.sections(self) -> List<Section> {
+  claim result.size == @days.by_id.size() + 1
+  claim every position, section in result { section.place == @place_at(position) }
+  claim every section in result {
+    section.strips == @order.filter(strip => @place_of(strip) == section.place)
+  }
+
+  // A total is the exact sum of its strips' eighths.
+  claim every section in result {
+    section.total == section.strips.sum(strip => @scenes.get(strip)?.length else 0)
+  }
+
+  // Every scene is listed once in one section, and in no other.
+  claim every strip in @order {
+    every position, section in result {
+      section.strips.count_of(strip) == Int(position == @position_of(@place_of(strip)))
+    }
+  }
+
+  var sections = List.filled_by(@days.by_id.size() + 1, at => Section { place: @place_at(at) })
+  for strip in @order {
+    edit section = sections[@position_of(@place_of(strip))]
+    section.strips.push(strip)
+    section.total += @scenes.at(strip).length
+  }
+
+  sections
+}
