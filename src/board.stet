@@ -6,10 +6,12 @@ import ./pages { Eighths }
 pub data Scene {
   number: Text,
   set: Text,
-  cast: List<Size> = [],
+  cast: List<Int> = [],
   length: Eighths,
   notes: List<Text> = [],
 }
+
+pub fn Scene.cast_text(self) -> Text { @cast.map(number => "{number}").join(", ") }
 
 pub data Day { name: Text, is_locked: Bool = false, notes: List<Text> = [] }
 
@@ -29,7 +31,7 @@ pub type Board {
   // matters: those of different places may be mixed here.
   pub readonly order: List<Id<Scene>> = [],
   // The name of the character that each cast number stands for.
-  pub characters: Map<Size, Text> = Map(),
+  pub characters: Map<Int, Text> = Map(),
   pub notes: List<Text> = [],
   pub shelf_notes: List<Text> = [],
 }
@@ -76,6 +78,12 @@ pub fn Board.add_scene(edit self, take scene: Scene, place: Place) -> Id<Scene>?
   if place is :day(day) { @homes.put(day, strip) }
   @order.push(strip)
   strip
+}
+
+pub fn Board.add_day_note(edit self, day: Id<Day>, note: Str) { @days.at(day).notes.push(note) }
+
+pub fn Board.add_scene_note(edit self, strip: Id<Scene>, note: Str) {
+  @scenes.at(strip).notes.push(note)
 }
 
 // Returns a place's position in `sections`.

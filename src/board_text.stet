@@ -1,0 +1,173 @@
+// A board as text, which is how it's saved and how it's shown in the user's editor.
+import idmap { Id }
+import system
+import unicode
+import ./board { Board, Day, Place, Scene }
+import ./pages { Eighths }
+
+// Lines that begin with this mark belong to the program. They're skipped, and written anew.
+const help_mark = ";;"
+
+const blank = ascii_set(" \t")
+
+const help = """
+  ;; Lines are:  cast NUMBER NAME,  day NAME,  locked day NAME,  shelf,
+  ;;             SCENE | SET | CAST NUMBERS | PAGES    for a strip, and
+  ;;             # NOTE    for a note on the day or strip above it.
+  """
+
+pub table Problem      | message: Str {
+  unknown_line         | "expected cast, day, locked day, shelf, a strip or a # note"
+  bad_strip            | "a strip is written as SCENE | SET | CAST NUMBERS | PAGES"
+  no_scene_number      | "the strip has no scene number"
+  bad_cast_numbers     | "cast numbers are written as 1, 2, 5"
+  bad_length           | "a length is written as 2, 3/8 or 2 3/8"
+  too_many_pages       | "the board has more pages than can be counted"
+  bad_character        | "a character is written as cast NUMBER NAME"
+  day_named_shelf      | "a day can't be named Shelf"
+  repeated_scene       | "that scene is already on the board"
+  repeated_day         | "another day has that name"
+  repeated_cast_number | "another character has that cast number"
+}
+
+pub data BadLine { number: Size, problem: Problem }
+
+pub BadLine is Shown {
+  fn text(self) -> LogLine { "line {@number}: {system.unquoted_line(@problem.message)}" }
+}
+
+pub fn write(board: Board) -> Text {
+  var out = "{help}\n"
+  write_notes(edit out, board.notes, "")
+  for number, name in board.characters { out.add("cast {number} {name}\n") }
+
+  for section in board.sections() {
+    match section.place {
+      :day(id) => {
+        day = board.days.at(id)
+        out.add(if day.is_locked { "\nlocked day {day.name}\n" } else { "\nday {day.name}\n" })
+        write_notes(edit out, day.notes, "")
+      }
+      :shelf => {
+        out.add("\nshelf\n")
+        write_notes(edit out, board.shelf_notes, "")
+      }
+    }
+
+    for strip in section.strips { write_strip(edit out, board.scenes.at(strip)) }
+  }
+
+  out
+}
+
+// The columns have fixed widths, so that one long set doesn't change every line of the file.
+fn write_strip(edit out: Text, scene: Scene) {
+  out.add("{scene.number.pad_end(4)} | {scene.set.pad_end(36)} | {scene.cast_text().pad_end(10)}")
+  out.add(" | {pages.text(scene.length)}\n")
+  write_notes(edit out, scene.notes, "       ")
+}
+
+fn write_notes(edit out: Text, notes: [Text], indent: Str) {
+  for note in notes {
+    out.add(if note.is_empty() { "{indent}#\n" } else { "{indent}# {note}\n" })
+  }
+}
+
+// What a note on the next line would be about.
+type Subject = whole_board | place(Place) | strip(Id<Scene>)
+
+type Reader {
+  board: Board = Board.new(),
+  // Strips that come before any heading go on the shelf.
+  place: Place = :shelf,
+  subject: Subject = :whole_board,
+  total: Eighths = 0,
+}
+
+// Fails with the first BadLine.
+pub fn read(text: Str) -> Board {
+  var reader = Reader {}
+  for index, line in text.trim_prefix("\u{feff}").lines() {
+    reader.read_line(unicode.trim(line)) catch problem {
+      fail BadLine { number: index + 1, problem }
+    }
+  }
+
+  take reader.board
+}
+
+fn Reader.read_line(edit self, line: Str) {
+  if line.is_empty() or line.starts_with(help_mark) { return }
+  if line.strip_prefix("#") is some(note) { return @add_note(note.trim_prefix(" ")) }
+  if line.has('|') { return @add_strip(read_scene(line)) }
+
+  (keyword, rest) = first_word(line)
+  match keyword.lower_ascii() {
+    "cast" => @add_character(rest)
+    "day" => @add_day(rest, is_locked: false)
+    "locked" => {
+      (second, name) = first_word(rest)
+      if second.lower_ascii() != "day" { fail Problem.unknown_line }
+      @add_day(name, is_locked: true)
+    }
+    "shelf" if rest.is_empty() => @enter(:shelf)
+    else => fail Problem.unknown_line
+  }
+}
+
+fn Reader.enter(edit self, place: Place) {
+  @place = place
+  @subject = :place(place)
+}
+
+fn Reader.add_day(edit self, name: Str, is_locked: Bool) {
+  if name.is_empty() { fail Problem.unknown_line }
+  if unicode.name_key(name) == "shelf" { fail Problem.day_named_shelf }
+  day = @board.add_day(Day { name, is_locked }) else fail Problem.repeated_day
+  @enter(:day(day))
+}
+
+fn Reader.add_strip(edit self, take scene: Scene) {
+  // If the whole board's total fits, so does that of any day, wherever the strips are moved.
+  @total = @total.checked_add(scene.length) else fail Problem.too_many_pages
+  strip = @board.add_scene(scene, @place) else fail Problem.repeated_scene
+  @subject = :strip(strip)
+}
+
+fn Reader.add_character(edit self, written: Str) {
+  (digits, name) = first_word(written)
+  number = digits.parse_digits(10) else fail Problem.bad_character
+  if name.is_empty() { fail Problem.bad_character }
+  if @board.characters.has(number) { fail Problem.repeated_cast_number }
+  @board.characters[number] = name
+  @subject = :whole_board
+}
+
+fn Reader.add_note(edit self, note: Str) {
+  match @subject {
+    :whole_board => @board.notes.push(note)
+    :place(:shelf) => @board.shelf_notes.push(note)
+    :place(:day(day)) => @board.add_day_note(day, note)
+    :strip(strip) => @board.add_scene_note(strip, note)
+  }
+}
+
+fn read_scene(line: Str) -> Scene {
+  fields = line.split('|').map(field => unicode.trim(field))
+  [number, set, cast_numbers, written_length] = fields else fail Problem.bad_strip
+  if number.is_empty() { fail Problem.no_scene_number }
+
+  var cast = List<Int>()
+  for digits in cast_numbers.replace(",", " ").words() {
+    cast.push(digits.parse_digits(10) else fail Problem.bad_cast_numbers)
+  }
+
+  length = pages.parse(written_length.words().list().join(" ")) else fail Problem.bad_length
+  Scene { number, set, cast, length }
+}
+
+// Splits a trimmed line into its first word and the rest.
+fn first_word(line: Str) -> (Str, Str) {
+  end = line.find_in(blank) else line.size
+  (line[..end], unicode.trim(line[end..]))
+}

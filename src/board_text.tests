@@ -1,0 +1,99 @@
+const tidy = """
+  # The Lighthouse
+  cast 1 Mara
+  cast 2 Old Elias
+
+  day Mon 8 Mar
+  # Crew call 07:00
+  #
+  #   bring boots
+  12A  | INT. KITCHEN - DAY                   | 1, 2       | 2 3/8
+         # Needs steam | and a kettle
+  3    | EXT. PIER - NIGHT                    |            | 1/8
+
+  locked day Tue
+
+  shelf
+  # Second unit?
+  40   | EXT. CAFÉ - DAY                      | 9          | 1
+
+  """
+
+test "a board is written just as it was read" { expect write(read(tidy)) == "{help}\n{tidy}" }
+
+test "each note belongs to the line above it" {
+  board = read(tidy)
+  expect board.notes == ["The Lighthouse"] and board.shelf_notes == ["Second unit?"]
+  expect board.days.by_id.values[0].notes == ["Crew call 07:00", "", "  bring boots"]
+  expect board.scenes.by_id.values[0] == Scene {
+    number: "12A",
+    set: "INT. KITCHEN - DAY",
+    cast: [1, 2],
+    length: 19,
+    notes: ["Needs steam | and a kettle"],
+  }
+}
+
+test "spacing, capitals and Windows line ends don't matter" {
+  loose = "\u{feff}9|Yard||1\r\n LOCKED\tDay  Wed \r\n7|Hall|2 1,3|2   3/8\r\n"
+  plain = "locked day Wed\n7 | Hall | 2, 1, 3 | 2 3/8\nshelf\n9 | Yard | | 1"
+  expect write(read(loose)) == write(read(plain))
+}
+
+test "a bad line is named" {
+  (line, problem) = each(
+    ("remember the boat", Problem.unknown_line),
+    ("day", :unknown_line),
+    ("locked Tue", :unknown_line),
+    ("shelf two", :unknown_line),
+    ("2 | Hall | 1", :bad_strip),
+    ("day Tue | Wed", :bad_strip),
+    (" | Hall | | 1", :no_scene_number),
+    ("2 | Hall | Mara | 1", :bad_cast_numbers),
+    ("2 | Hall | | 1/2", :bad_length),
+    ("2 | Hall | | 1152921504606846975 7/8", :too_many_pages),
+    ("cast Mara", :bad_character),
+    ("cast 2", :bad_character),
+    ("day SHELF", :day_named_shelf),
+    ("1a | Yard | | 1", :repeated_scene),
+    ("locked day mon", :repeated_day),
+    ("cast 1 Elias", :repeated_cast_number),
+  )
+  expect read("cast 1 Mara\nday Mon\n1A | Hall | 1 | 1\n{line}") fails BadLine {
+    number: 4,
+    problem,
+  }
+}
+
+type Line = cast(u8, Text) | day(Bool, Text) | shelf | strip(Text, Text, List<u8>, u16) | note(Text)
+
+fn Line.written(self) -> Text {
+  match self {
+    :cast(number, name) => "cast {number} {name}"
+    :day(is_locked, name) => if is_locked { "locked day {name}" } else { "day {name}" }
+    :shelf => "shelf"
+    :strip(number, set, cast, length) =>
+      "{number}|{set}|{cast.map(one => "{one}").join(",")}|{length / 8} {length % 8}/8"
+    :note(note) => "#{note}"
+  }
+}
+
+// Everything on a board, without its ids.
+fn contents(
+  board: Board,
+) -> (List<Day>, List<List<Scene>>, Map<Int, Text>, List<Text>, List<Text>) {
+  strips = board.sections().map(section => section.strips.map(strip => board.scenes.at(strip)))
+  (board.days.by_id.values, strips, board.characters, board.notes, board.shelf_notes)
+}
+
+test "any board that can be read survives being written" (lines: List<Line>) {
+  var text = ""
+  for line in lines {
+    longer = "{text}{line.written()}\n"
+    _ = read(longer) catch _ { continue }
+    text = longer
+  }
+
+  board = read(text)
+  expect contents(read(write(board))) == contents(board)
+}
