@@ -3,6 +3,8 @@ import idmap { Groups, Id, NamedIdMap }
 import unicode
 import ./pages { Eighths }
 
+part moves
+
 pub data Scene {
   number: Text,
   set: Text,

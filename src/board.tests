@@ -1,3 +1,5 @@
+import ./samples { board_of, outline_of, place_named, strip_named }
+
 fn scene(number: Str, length: Eighths) -> Scene { Scene { number, set: "INT. HALL", length } }
 
 test "each place lists its strips in order, with their exact total" {
@@ -22,4 +24,63 @@ test "a day's name and a scene's number are used once, whatever their case" {
   expect board.add_scene(scene("12a", 2), :shelf) is none
   expect board.order.size == 1 and board.find_scene("12a") == board.order[0]
   expect board.find_day("mon") is not none and board.find_day("Tue") is none
+}
+
+const week = "Mon: 1 2; Tue:; Wed: 3; Thu!: 4 5; Fri: 6; Shelf: 7 8"
+
+// Returns the board after the move, or the name of the day that's in its way.
+fn outcome(take board: Board, move: Move) -> Text {
+  _ = board.move(move) catch locked { return "{board.days.at(locked.day).name} is locked" }
+  outline_of(board)
+}
+
+test "an arrow passes one strip, one banner or one day" {
+  (number, direction, expected) = each(
+    ("1", Direction.down, "Mon: 2 1; Tue:; Wed: 3; Thu!: 4 5; Fri: 6; Shelf: 7 8"),
+    ("2", :up, "Mon: 2 1; Tue:; Wed: 3; Thu!: 4 5; Fri: 6; Shelf: 7 8"),
+    ("2", :down, "Mon: 1; Tue: 2; Wed: 3; Thu!: 4 5; Fri: 6; Shelf: 7 8"),
+    ("3", :up, "Mon: 1 2; Tue: 3; Wed:; Thu!: 4 5; Fri: 6; Shelf: 7 8"),
+    ("1", :day_after, "Mon: 2; Tue: 1; Wed: 3; Thu!: 4 5; Fri: 6; Shelf: 7 8"),
+    ("3", :day_before, "Mon: 1 2; Tue: 3; Wed:; Thu!: 4 5; Fri: 6; Shelf: 7 8"),
+    ("4", :down, "Mon: 1 2; Tue:; Wed: 3; Thu!: 5 4; Fri: 6; Shelf: 7 8"),
+    ("8", :up, "Mon: 1 2; Tue:; Wed: 3; Thu!: 4 5; Fri: 6; Shelf: 8 7"),
+    ("3", :down, "Thu is locked"),
+    ("4", :up, "Thu is locked"),
+    ("4", :day_after, "Thu is locked"),
+    ("6", :up, "Thu is locked"),
+  )
+  board = board_of(week)
+  move = board.step(strip_named(board, number), direction) else panic("there's room to move")
+  expect outcome(board, move) == expected
+}
+
+test "an arrow doesn't leave the calendar or the shelf" {
+  (number, direction) = each(
+    ("1", Direction.up),
+    ("2", :day_before),
+    ("6", :down),
+    ("6", :day_after),
+    ("7", :up),
+    ("7", :day_before),
+    ("8", :down),
+    ("8", :day_after),
+  )
+  board = board_of(week)
+  expect board.step(strip_named(board, number), direction) is none
+}
+
+test "a strip is sent anywhere but into, out of or across a locked day" {
+  (number, place, expected) = each(
+    ("1", "Wed", "Mon: 2; Tue:; Wed: 3 1; Thu!: 4 5; Fri: 6; Shelf: 7 8"),
+    ("1", "Shelf", "Mon: 2; Tue:; Wed: 3; Thu!: 4 5; Fri: 6; Shelf: 7 8 1"),
+    ("7", "Mon", "Mon: 1 2 7; Tue:; Wed: 3; Thu!: 4 5; Fri: 6; Shelf: 8"),
+    ("1", "Thu", "Thu is locked"),
+    ("1", "Fri", "Thu is locked"),
+    ("6", "Tue", "Thu is locked"),
+    ("4", "Shelf", "Thu is locked"),
+    ("7", "Thu", "Thu is locked"),
+  )
+  board = board_of(week)
+  move = board.move_to_end(strip_named(board, number), place_named(board, place))
+  expect outcome(board, move) == expected
 }

@@ -1,0 +1,150 @@
+// Moving strips, and the locks that stop them.
+part of board
+
+// `at` is the position that the strip will have in the board's `order`.
+pub data Move { strip: Id<Scene>, to: Place, at: Size }
+
+// The day that's in a move's way.
+pub data Locked { day: Id<Day> }
+
+pub type Direction = up | down | day_before | day_after
+
+pub fn Board.set_lock(edit self, day: Id<Day>, is_locked: Bool) {
+  @days.at(day).is_locked = is_locked
+}
+
+// True if going from one place to the other enters, leaves or crosses this day. The shelf has no
+// date, so no day lies between it and another.
+pub spec fn Board.is_on_route(self, day: Id<Day>, from: Place, to: Place) -> Bool {
+  from != to
+    and (from == :day(day)
+      or to == :day(day)
+      or (from is :day(a)
+        and to is :day(b)
+        and (@is_before(a, day) and @is_before(day, b)
+          or @is_before(b, day) and @is_before(day, a))))
+}
+
+pub spec fn Board.is_before(self, a: Id<Day>, b: Id<Day>) -> Bool {
+  @days.has(a) and @days.has(b) and @days.by_id.position_of(a) < @days.by_id.position_of(b)
+}
+
+pub spec fn Board.is_locked(self, day: Id<Day>) -> Bool {
+  @days.get(day) is some(found) and found.is_locked
+}
+
+// Returns the earliest locked day that stops a strip from going from one place to the other.
+pub fn Board.lock_between(self, from: Place, to: Place) -> Id<Day>? {
+  require @has_place(from) and @has_place(to)
+  claim if result is some(day) { @is_locked(day) and @is_on_route(day, from, to) }
+  claim if result is none {
+    every day: Id<Day> { not (@is_locked(day) and @is_on_route(day, from, to)) }
+  }
+
+  if from == to { return none }
+  start = @position_of(if from is :shelf { to } else { from })
+  end = @position_of(if to is :shelf { from } else { to })
+  for position in min(start, end)..max(start, end) + 1 {
+    if @days.by_id.values[position].is_locked { return @days.by_id.id_at(position) }
+  }
+
+  none
+}
+
+// Makes a move unless a locked day is in its way, and returns the move that takes it back.
+pub fn Board.move(edit self, move: Move) -> Move {
+  require @scenes.has(move.strip) and @has_place(move.to) and move.at < @order.size
+
+  // A move is refused only by a lock that's in its way, and then nothing changes.
+  claim fails == any day: Id<Day> {
+    (old self).is_locked(day)
+      and (old self).is_on_route(day, (old self).place_of(move.strip), move.to)
+  }
+
+  claim if fails { identical(self, old self) }
+
+  // The strip goes where it was sent, and nothing else changes.
+  claim if succeeds {
+    @place_of(move.strip) == move.to and @order[move.at] == move.strip
+  }
+
+  claim every other: Id<Scene> {
+    other == move.strip or @place_of(other) == (old self).place_of(other)
+  }
+
+  claim @order.filter(other => other != move.strip)
+    == (old @order).filter(other => other != move.strip)
+  claim identical(self, Board { ..old self, homes: @homes, order: @order })
+
+  // No locked day gains or loses a strip, and no strip that was before one is now after it, or the
+  // other way round.
+  claim every day: Id<Day> {
+    every strip: Id<Scene> {
+      if @is_locked(day) {
+        (@homes.owner_of(strip) == day) == ((old @homes).owner_of(strip) == day)
+          and if (old @homes).owner_of(strip) is some(was) and @homes.owner_of(strip) is some(now) {
+            @is_before(was, day) == @is_before(now, day)
+          }
+      }
+    }
+  }
+
+  from = @place_of(move.strip)
+  if @lock_between(from, move.to) is some(day) { fail Locked { day } }
+
+  was_at = @order.find(move.strip) else panic("every scene has a strip")
+  proof others_keep_their_order(@order, was_at, move.strip)
+  _ = @order.remove(was_at)
+  spec others = @order
+  @order.insert(move.at, move.strip)
+  proof others_keep_their_order(@order, move.at, move.strip)
+  prove @order[..move.at] + @order[move.at + 1..] == others
+  match move.to {
+    :day(day) => @homes.put(day, move.strip)
+    :shelf => _ = @homes.remove_member(move.strip)
+  }
+
+  Move { strip: move.strip, to: from, at: was_at }
+}
+
+proof fn others_keep_their_order(order: [Id<Scene>], at: Int, strip: Id<Scene>) {
+  require 0 <= at < order.size, order[at] == strip
+  claim order.filter(other => other != strip)
+    == (order[..at] + order[at + 1..]).filter(other => other != strip)
+
+  prove order == order[..at] + [strip] + order[at + 1..]
+
+  filter_join(order[..at], [strip], other => other != strip)
+  filter_join(order[..at] + [strip], order[at + 1..], other => other != strip)
+  filter_join(order[..at], order[at + 1..], other => other != strip)
+}
+
+pub fn Board.move_to_end(self, strip: Id<Scene>, to: Place) -> Move {
+  Move { strip, to, at: @order.size - 1 }
+}
+
+// Returns the move that an arrow key asks for, or none at an end of the calendar or of the shelf.
+// Up and down pass one strip or one banner.
+pub fn Board.step(self, strip: Id<Scene>, direction: Direction) -> Move? {
+  place = @place_of(strip)
+  at = @order.find(strip) else panic("every scene has a strip")
+  match direction {
+    :up => if @order[..at].find_last_where(other => @place_of(other) == place) is some(above) {
+      Move { strip, to: place, at: above }
+    } else {
+      @move_to_end(strip, try @day_beside(place, -1))
+    }
+    :down => if @order[at + 1..].find_where(other => @place_of(other) == place) is some(offset) {
+      Move { strip, to: place, at: at + 1 + offset }
+    } else {
+      Move { strip, to: try @day_beside(place, 1), at: 0 }
+    }
+    :day_before => @move_to_end(strip, try @day_beside(place, -1))
+    :day_after => @move_to_end(strip, try @day_beside(place, 1))
+  }
+}
+
+fn Board.day_beside(self, place: Place, offset: Int) -> Place? {
+  position = @position_of(place) + offset
+  if place is :day(_) and 0 <= position < @days.by_id.size() { @place_at(position) } else { none }
+}

@@ -1,0 +1,47 @@
+// Boards for tests, in a short form such as "Mon: 1 2; Tue!: 3; Shelf: 4", where ! is a lock.
+import idmap { Id }
+import ./board { Board, Place, Scene }
+import ./board_text
+
+// Each scene is as many eighths long as its number says.
+pub fn text_of(outline: Str) -> Text {
+  var text = ""
+  for section in outline.split(';') {
+    (name, numbers) = section.trim().cut(':')
+    text.add(match name.strip_suffix("!") {
+      some(locked) => "locked day {locked}\n"
+      none => if name == "Shelf" { "shelf\n" } else { "day {name}\n" }
+    })
+
+    for number in (numbers else "").words() {
+      eighths = number.to_int() else panic("a sample's scenes are numbers")
+      text.add("{number} | INT. HALL | | {eighths / 8} {eighths % 8}/8\n")
+    }
+  }
+
+  text
+}
+
+pub fn board_of(outline: Str) -> Board { board_text.read(text_of(outline)) }
+
+pub fn outline_of(board: Board) -> Text {
+  sections = board.sections().map(section => {
+    lock = if section.place is :day(day) and board.days.at(day).is_locked { "!" } else { "" }
+    numbers = section.strips.map(strip => " {board.scenes.at(strip).number}")
+    "{board.name_of(section.place)}{lock}:{numbers.join("")}"
+  })
+
+  sections.join("; ")
+}
+
+pub fn strip_named(board: Board, number: Str) -> Id<Scene> {
+  board.find_scene(number) else panic("there's no such scene")
+}
+
+pub fn place_named(board: Board, name: Str) -> Place {
+  if name == "Shelf" {
+    :shelf
+  } else {
+    :day(board.find_day(name) else panic("there's no such day"))
+  }
+}
