@@ -54,6 +54,11 @@ pub fn Board.place_of(self, strip: Id<Scene>) -> Place {
   if @homes.owner_of(strip) is some(day) { :day(day) } else { :shelf }
 }
 
+// The strips that `sections` lists for a place.
+pub spec fn Board.strips_in(self, place: Place) -> [Id<Scene>] {
+  @order.filter(strip => @place_of(strip) == place)
+}
+
 pub fn Board.name_of(self, place: Place) -> Str {
   match place {
     :day(day) => @days.at(day).name

@@ -76,6 +76,15 @@ pub fn Board.move(edit self, move: Move) -> Move {
     == (old @order).filter(other => other != move.strip)
   claim identical(self, Board { ..old self, homes: @homes, order: @order })
 
+  // The move that's returned leads back to where the strip was, among the same other strips.
+  claim if succeeds {
+    result.strip == move.strip
+      and result.to == (old self).place_of(move.strip)
+      and result.at < @order.size
+      and (old @order)[result.at] == move.strip
+      and without(@order, move.at) == without(old @order, result.at)
+  }
+
   // No locked day gains or loses a strip, and no strip that was before one is now after it, or the
   // other way round.
   claim every day: Id<Day> {
@@ -105,6 +114,10 @@ pub fn Board.move(edit self, move: Move) -> Move {
   }
 
   Move { strip: move.strip, to: from, at: was_at }
+}
+
+pub spec fn without(order: [Id<Scene>], at: Int) -> [Id<Scene>] {
+  if 0 <= at < order.size { order[..at] + order[at + 1..] } else { order }
 }
 
 proof fn others_keep_their_order(order: [Id<Scene>], at: Int, strip: Id<Scene>) {
