@@ -1,7 +1,7 @@
 // The state of the interface, and what the user can do to it. There are no ports here.
 import idmap { Id }
-import ./board { Board, Place, Scene, Section }
-import ./history { History }
+import ./board { Board, Day, Direction, Move, Place, Scene, Section }
+import ./history { Change, History }
 
 pub type Row = banner(Place) | strip(Id<Scene>)
 
@@ -22,11 +22,17 @@ fn Layout.of(board: Board) -> Layout {
 // Returns the position of the shelf's banner.
 pub fn Layout.shelf_row(self) -> Size { @rows.size - 1 - @sections[@sections.size - 1].strips.size }
 
+pub type Notice = nothing | news(Text) | warning(Text)
+
 pub type App {
   pub readonly history: History,
   pub readonly layout: Layout,
   // A position in the layout's rows.
   pub readonly cursor: Size,
+  // True while the strip at the cursor is picked up, so that the arrows move it.
+  is_holding: Bool = false,
+  // What came of the last key.
+  pub notice: Notice = :nothing,
 }
 
 pub fn App.new(take board: Board) -> App {
@@ -46,6 +52,10 @@ pub fn App.selected_place(self) -> Place {
   }
 }
 
+pub fn App.held_strip(self) -> Id<Scene>? {
+  if @is_holding and @selected() is :strip(strip) { strip } else { none }
+}
+
 // The cursor stops at the first and last rows.
 pub fn App.move_cursor(edit self, rows: Int) {
   @cursor = (@cursor + rows).clamp(0, @layout.rows.size - 1)
@@ -55,6 +65,109 @@ pub fn App.move_cursor(edit self, rows: Int) {
 pub fn App.jump_days(edit self, days: Int) {
   position = @board().position_of(@selected_place()) + days
   if @layout.sections.get(position)?.place is some(place) { @select(:banner(place)) }
+}
+
+pub fn App.pick_up(edit self) {
+  @is_holding = @selected() is :strip(_)
+  if not @is_holding { @notice = :warning("Select a strip to pick up.") }
+}
+
+pub fn App.put_down(edit self) { @is_holding = false }
+
+pub fn App.step(edit self, strip: Id<Scene>, direction: Direction) {
+  if @board().step(strip, direction) is some(move) {
+    _ = @try_move(move)
+  } else {
+    @notice = :warning("The strip can't go any further that way.")
+  }
+}
+
+pub fn App.shelve(edit self) {
+  :strip(strip) = @selected() else {
+    @notice = :warning("Select a strip to shelve.")
+    return
+  }
+
+  @send(strip, :shelf)
+}
+
+// Makes a strip the last one in a place, and puts it down there.
+fn App.send(edit self, strip: Id<Scene>, to: Place) {
+  scene = "Scene {@board().scenes.at(strip).number}"
+  if @board().place_of(strip) == to {
+    @notice = :news("{scene} is already on {@board().name_of(to)}.")
+  } else if @try_move(@board().move_to_end(strip, to)) {
+    @notice = :news("{scene} is now on {@board().name_of(to)}.")
+  } else {
+    return
+  }
+
+  @put_down()
+}
+
+fn App.try_move(edit self, move: Move) -> Bool {
+  @history.move(move) catch locked {
+    name = @board().name_of(:day(locked.day))
+    @notice = :warning("{name} is locked: no strip moves into, out of or across it.")
+    return false
+  }
+
+  @show_change(:strip(move.strip))
+  true
+}
+
+pub fn App.toggle_lock(edit self) {
+  :day(day) = @selected_place() else {
+    @notice = :warning("The shelf can't be locked.")
+    return
+  }
+
+  @history.toggle_lock(day)
+  @notice = :news(@describe_lock(day))
+}
+
+pub fn App.undo(edit self) {
+  match @history.undo() {
+    some(change) => @show_replayed("Undone", change)
+    none => @notice = :warning("There's nothing to undo.")
+  }
+}
+
+pub fn App.redo(edit self) {
+  match @history.redo() {
+    some(change) => @show_replayed("Redone", change)
+    none => @notice = :warning("There's nothing to redo.")
+  }
+}
+
+// Goes to what an undo or a redo has changed.
+fn App.show_replayed(edit self, verb: Str, change: Change) {
+  held = @held_strip()
+  match change {
+    :move(move) => {
+      @show_change(:strip(move.strip))
+      number = @board().scenes.at(move.strip).number
+      @notice = :news("{verb}. Scene {number} is on {@board().name_of(move.to)}.")
+    }
+    :set_lock(day, _) => {
+      @show_change(:banner(:day(day)))
+      @notice = :news("{verb}. {@describe_lock(day)}")
+    }
+  }
+
+  // A strip stays in hand only if it's the one that has moved.
+  @is_holding = held is some(strip) and @selected() == :strip(strip)
+}
+
+fn App.describe_lock(self, id: Id<Day>) -> Text {
+  day = @board().days.at(id)
+  if day.is_locked { "{day.name} is locked." } else { "{day.name} is unlocked." }
+}
+
+// Lists the board again after it has changed, and selects a row.
+fn App.show_change(edit self, row: Row) {
+  @layout = Layout.of(@board())
+  @select(row)
 }
 
 fn App.select(edit self, row: Row) {

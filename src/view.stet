@@ -15,6 +15,7 @@ const max_cast_columns = 20
 const length_columns = 6
 
 const muted = Style { dim: true }
+const warning = Style { color: :red, bold: true }
 
 // This runs again after every key, so it changes the state only inside a handler.
 pub fn show(edit app: App) {
@@ -29,7 +30,8 @@ pub fn show(edit app: App) {
 
   ui.separator()
   details(app)
-  ui.label(keys.help(), style: muted)
+  status_line(app)
+  ui.label(keys.help(app), style: muted)
 }
 
 fn strip_lists(app: App, rows: Size) {
@@ -51,6 +53,7 @@ fn window(start: Size, end: Size, middle: Size, height: Size) -> (Size, Size) {
 
 fn draw_rows(edit frame: Frame, app: App, start: Size, end: Size) {
   (first, last) = window(start, end, app.cursor, frame.rows)
+  mark = if app.held_strip() is none { "›" } else { "↕" }
   for at in first..last {
     line = match app.layout.rows[at] {
       :banner(place) =>
@@ -58,7 +61,7 @@ fn draw_rows(edit frame: Frame, app: App, start: Size, end: Size) {
       :strip(strip) => strip_line(app, strip, frame.columns)
     }
 
-    draw_line(edit frame, at - first, if at == app.cursor { line.selected("›") } else { line })
+    draw_line(edit frame, at - first, if at == app.cursor { line.selected(mark) } else { line })
   }
 }
 
@@ -160,4 +163,12 @@ fn details(app: App) {
 fn detail_lines(summary: Str, notes: [Text]) {
   ui.label(summary)
   ui.label(notes.join(" "), style: Style { italic: true })
+}
+
+fn status_line(app: App) {
+  match app.notice {
+    :nothing => ui.label("")
+    :news(text) => ui.label(text, style: Style { color: :green })
+    :warning(text) => ui.label(text, style: warning)
+  }
 }

@@ -1,12 +1,18 @@
 // A Session runs the view with no terminal.
 import ./board_text
-import ./samples { board_of }
+import ./samples { board_of, outline_of }
 
 const up = "\x1b[A"
 const down = "\x1b[B"
 const right = "\x1b[C"
 const left = "\x1b[D"
 const end = "\x1b[F"
+const delete = "\x1b[3~"
+const enter = "\r"
+const escape = "\x1b"
+const lock = "\x0b"
+const undo = "\x1a"
+const redo = "\x19"
 
 const week = """
   cast 1 Mara
@@ -40,8 +46,12 @@ fn Screen.press(edit self, typed: Str) -> Text {
   frame.text()
 }
 
+fn Screen.outline(self) -> Text { outline_of(@app.board()) }
+
+const week_outline = "Mon: 1 12; Tue: 2; Wed!: 3; Thu:; Shelf: 21"
+
 test "the screen shows the strips, each day's total and the shelf" {
-  var screen = Screen.new(board_text.read(week), (72, 16))
+  var screen = Screen.new(board_text.read(week), (72, 17))
   expect screen.press("").lines()[..15].join("\n") == """
       ━━ Mon ━━                           3 2/8 pg │› Mon             3 2/8
     › 1    INT. KITCHEN - DAY *     1        2 3/8 │  Tue                 1
@@ -79,4 +89,45 @@ test "any size of screen can be drawn" {
   size = (each(0, 1, 9, 40, 72), each(0, 1, 4, 7, 50))
   var screen = Screen.new(board_text.read(each("", week)), size)
   expect screen.press(end).lines().size <= size.1
+}
+
+test "a strip that's picked up moves with the arrows, and the totals follow it" {
+  var screen = week_screen()
+  shown = screen.press(enter + down + down)
+  expect screen.outline() == "Mon: 12; Tue: 1 2; Wed!: 3; Thu:; Shelf: 21"
+  expect shown.contains("↕ 1 ") and shown.contains("7/8 pg │  Mon") and shown.contains("3 3/8 pg │")
+
+  expect screen.press(left + enter + up).contains("› 12 ")
+  expect screen.outline() == "Mon: 12 1; Tue: 2; Wed!: 3; Thu:; Shelf: 21"
+}
+
+test "a locked day stops a strip until it's unlocked" {
+  var screen = week_screen()
+  expect screen.press(enter + right + right).contains("Wed is locked: no strip moves")
+  expect screen.press(escape + right + lock).contains("Wed is unlocked.")
+  _ = screen.press(up + enter + right + right)
+  expect screen.outline() == "Mon: 12; Tue: 2; Wed: 3; Thu: 1; Shelf: 21"
+}
+
+test "Delete shelves a strip, unless its day is locked" {
+  var screen = week_screen()
+  expect screen.press(right + right + down + delete).contains("Wed is locked: no strip moves")
+  expect screen.press(up + up + delete).contains("Scene 2 is now on Shelf.")
+  expect screen.outline() == "Mon: 1 12; Tue:; Wed!: 3; Thu:; Shelf: 21 2"
+}
+
+test "undo and redo go to what they change" {
+  var screen = week_screen()
+  _ = screen.press(lock + right + down + delete + up)
+  expect screen.press(undo).contains("› 2 ")
+  expect screen.press(undo).contains("Undone. Mon is unlocked.")
+  expect screen.press(undo).contains("nothing to undo") and screen.outline() == week_outline
+  expect screen.press(redo + redo).contains("Redone. Scene 2 is on Shelf.")
+  expect screen.outline() == "Mon!: 1 12; Tue:; Wed!: 3; Thu:; Shelf: 21 2"
+}
+
+test "an undo keeps a strip in hand, but doesn't swap it for another" {
+  var screen = week_screen()
+  expect screen.press(enter + down + undo).contains("↕ 1 ")
+  expect screen.press(down + enter + up + enter + undo).contains("› 1 ")
 }
