@@ -2,6 +2,7 @@
 import idmap { Id }
 import ./board { Board, Day, Direction, Move, Place, Scene, Section }
 import ./history { Change, History }
+import ./search { Search }
 
 pub type Row = banner(Place) | strip(Id<Scene>)
 
@@ -22,6 +23,9 @@ fn Layout.of(board: Board) -> Layout {
 // Returns the position of the shelf's banner.
 pub fn Layout.shelf_row(self) -> Size { @rows.size - 1 - @sections[@sections.size - 1].strips.size }
 
+// A strip that's held is the one at the cursor.
+pub type Mode = browsing | finding(Search<Id<Scene>>) | holding(Id<Scene>)
+
 pub type Notice = nothing | news(Text) | warning(Text)
 
 pub type App {
@@ -29,8 +33,7 @@ pub type App {
   pub readonly layout: Layout,
   // A position in the layout's rows.
   pub readonly cursor: Size,
-  // True while the strip at the cursor is picked up, so that the arrows move it.
-  is_holding: Bool = false,
+  pub readonly mode: Mode = :browsing,
   // What came of the last key.
   pub notice: Notice = :nothing,
 }
@@ -53,7 +56,7 @@ pub fn App.selected_place(self) -> Place {
 }
 
 pub fn App.held_strip(self) -> Id<Scene>? {
-  if @is_holding and @selected() is :strip(strip) { strip } else { none }
+  if @mode is :holding(strip) { strip } else { none }
 }
 
 // The cursor stops at the first and last rows.
@@ -67,12 +70,27 @@ pub fn App.jump_days(edit self, days: Int) {
   if @layout.sections.get(position)?.place is some(place) { @select(:banner(place)) }
 }
 
-pub fn App.pick_up(edit self) {
-  @is_holding = @selected() is :strip(_)
-  if not @is_holding { @notice = :warning("Select a strip to pick up.") }
+// Jumps to the strip that best matches what has been typed so far.
+pub fn App.find(edit self, typed: Str) {
+  @mode = if typed.is_blank() { :browsing } else { :finding(search.for_strips(@board(), typed)) }
+  @cycle_matches(0)
 }
 
-pub fn App.put_down(edit self) { @is_holding = false }
+pub fn App.cycle_matches(edit self, steps: Int) {
+  :finding(strips) = edit @mode else return
+  strips.cycle(steps)
+  if strips.chosen() is some(strip) { @select(:strip(strip)) }
+}
+
+pub fn App.pick_up(edit self) {
+  match @selected() {
+    :strip(strip) => @mode = :holding(strip)
+    :banner(_) => @notice = :warning("Select a strip to pick up.")
+  }
+}
+
+// Puts down the strip that's held, or ends a search where it is.
+pub fn App.browse(edit self) { @mode = :browsing }
 
 pub fn App.step(edit self, strip: Id<Scene>, direction: Direction) {
   if @board().step(strip, direction) is some(move) {
@@ -102,7 +120,7 @@ fn App.send(edit self, strip: Id<Scene>, to: Place) {
     return
   }
 
-  @put_down()
+  @browse()
 }
 
 fn App.try_move(edit self, move: Move) -> Bool {
@@ -123,6 +141,7 @@ pub fn App.toggle_lock(edit self) {
   }
 
   @history.toggle_lock(day)
+  if @mode is :finding(_) { @browse() }
   @notice = :news(@describe_lock(day))
 }
 
@@ -156,7 +175,11 @@ fn App.show_replayed(edit self, verb: Str, change: Change) {
   }
 
   // A strip stays in hand only if it's the one that has moved.
-  @is_holding = held is some(strip) and @selected() == :strip(strip)
+  @mode = if held is some(strip) and @selected() == :strip(strip) {
+    :holding(strip)
+  } else {
+    :browsing
+  }
 }
 
 fn App.describe_lock(self, id: Id<Day>) -> Text {

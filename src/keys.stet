@@ -4,14 +4,15 @@ import extra/term_ui as ui
 import extra/tui { Event, Key }
 import ./app { App }
 import ./board { Scene }
+import ./search { Search }
 
 const rows_per_jump = 10
 
 pub fn help(app: App) -> Str {
-  if app.held_strip() is none {
-    "Enter pick up  Del shelve  ^K lock  ^Z undo  ^Y redo  ^Q quit"
-  } else {
-    "↑↓ move  ←→ move a day  Enter put down  Del shelve  ^Z undo"
+  match app.mode {
+    :browsing => "Enter pick up  Del shelve  ^K lock  ^Z undo  ^Y redo  ^Q quit"
+    :finding(_) => "↑↓ other matches  Enter pick up  Esc stop here"
+    :holding(_) => "↑↓ move  ←→ move a day  Enter put down  Del shelve  ^Z undo"
   }
 }
 
@@ -21,9 +22,10 @@ pub fn handle(edit app: App, event: Event) -> Bool {
   app.notice = :nothing
   if mods is :ctrl and key is :char(letter) { return run_command(edit app, letter) }
 
-  match app.held_strip() {
-    some(strip) => while_holding(edit app, strip, key)
-    none => while_browsing(edit app, key)
+  match app.mode {
+    :browsing => while_browsing(edit app, key)
+    :finding(strips) => while_finding(edit app, strips, key)
+    :holding(strip) => while_holding(edit app, strip, key)
   }
 
   true
@@ -43,6 +45,7 @@ fn run_command(edit app: App, letter: Char) -> Bool {
 
 fn while_browsing(edit app: App, key: Key) {
   match key {
+    :char(letter) => app.find("{letter}")
     :up => app.move_cursor(-1)
     :down => app.move_cursor(1)
     :page_up => app.move_cursor(-rows_per_jump)
@@ -57,14 +60,32 @@ fn while_browsing(edit app: App, key: Key) {
   }
 }
 
+fn while_finding(edit app: App, strips: Search<Id<Scene>>, key: Key) {
+  match key {
+    :char(letter) => app.find("{strips.typed}{letter}")
+    :backspace => app.find(without_last_char(strips.typed))
+    :up => app.cycle_matches(-1)
+    :down | :tab => app.cycle_matches(1)
+    // With no match, the cursor is on a strip that the user didn't ask for.
+    :enter if strips.chosen() is not none => app.pick_up()
+    :escape => app.browse()
+    else => {}
+  }
+}
+
 fn while_holding(edit app: App, strip: Id<Scene>, key: Key) {
   match key {
     :up => app.step(strip, :up)
     :down => app.step(strip, :down)
     :left => app.step(strip, :day_before)
     :right => app.step(strip, :day_after)
-    :enter | :escape => app.put_down()
+    :enter | :escape => app.browse()
     :delete => app.shelve()
     else => {}
   }
+}
+
+fn without_last_char(take typed: Text) -> Text {
+  _ = typed.pop()
+  typed
 }

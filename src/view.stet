@@ -7,6 +7,7 @@ import ./app { App }
 import ./board { Board, Place, Scene, Section }
 import ./keys
 import ./pages
+import ./search { Search }
 
 const day_list_columns = 24
 const min_columns_for_day_list = 72
@@ -101,10 +102,13 @@ fn strip_line(app: App, strip: Id<Scene>, columns: Size) -> Line {
   number = scene.number.pad_end(number_columns)
   has_notes = if scene.notes.is_empty() { "" } else { " *" }
   cast = fitted(scene.cast_text(), min(columns / 6, max_cast_columns))
+  is_match = app.mode is :finding(strips) and strips.matches.has(strip)
+  paper = Style { color: :numbered(16), background: :numbered(strip_color(scene.set)) }
   Line {
+    mark: if is_match { "•" } else { " " },
     left: "{number} {scene.set}{has_notes}",
     right: "{cast} {pages.text(scene.length).pad_start(length_columns)}",
-    style: Style { color: :numbered(16), background: :numbered(strip_color(scene.set)) },
+    style: if app.mode is :finding(_) and not is_match { muted } else { paper },
   }
 }
 
@@ -167,8 +171,27 @@ fn detail_lines(summary: Str, notes: [Text]) {
 
 fn status_line(app: App) {
   match app.notice {
-    :nothing => ui.label("")
+    :nothing => prompt(app)
     :news(text) => ui.label(text, style: Style { color: :green })
     :warning(text) => ui.label(text, style: warning)
   }
+}
+
+fn prompt(app: App) {
+  match app.mode {
+    :browsing => ui.label("Type to find a scene number, a set or a character.", style: muted)
+    :finding(strips) => search_line("Find", strips)
+    :holding(_) => ui.label("")
+  }
+}
+
+fn search_line<T>(title: Str, found: Search<T>) {
+  ui.row(gap: 2, () => {
+    ui.label("{title}: {found.typed}_", style: Style { bold: true })
+    if found.matches.is_empty() {
+      ui.label("no match", style: warning)
+    } else {
+      ui.label("{found.at + 1} of {found.matches.size}")
+    }
+  })
 }

@@ -131,3 +131,20 @@ test "an undo keeps a strip in hand, but doesn't swap it for another" {
   expect screen.press(enter + down + undo).contains("↕ 1 ")
   expect screen.press(down + enter + up + enter + undo).contains("› 1 ")
 }
+
+test "typed letters jump to a strip, and the arrows go through the other matches" {
+  var screen = week_screen()
+  first = screen.press("kitch")
+  expect first.contains("Find: kitch_  1 of 2")
+    and first.contains("› 1 ")
+    and first.contains("• 21 ")
+  expect screen.press(down).contains("› 21 ")
+  expect screen.press(escape + up).contains("› ━━ Shelf")
+}
+
+test "a strip that's found is picked up, but nothing is when there's no match" {
+  var screen = week_screen()
+  expect screen.press("lampé" + "x" + enter).contains("Find: lampéx_  no match")
+  expect screen.press("\x7f\x7f" + enter + up).contains("↕ 2 ")
+  expect screen.outline() == "Mon: 1 12 2; Tue:; Wed!: 3; Thu:; Shelf: 21"
+}
