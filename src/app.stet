@@ -24,7 +24,11 @@ fn Layout.of(board: Board) -> Layout {
 pub fn Layout.shelf_row(self) -> Size { @rows.size - 1 - @sections[@sections.size - 1].strips.size }
 
 // A strip that's held is the one at the cursor.
-pub type Mode = browsing | finding(Search<Id<Scene>>) | holding(Id<Scene>)
+pub type Mode =
+  | browsing
+  | finding(Search<Id<Scene>>)
+  | holding(Id<Scene>)
+  | sending(Id<Scene>, Search<Place>)
 
 pub type Notice = nothing | news(Text) | warning(Text)
 
@@ -56,7 +60,7 @@ pub fn App.selected_place(self) -> Place {
 }
 
 pub fn App.held_strip(self) -> Id<Scene>? {
-  if @mode is :holding(strip) { strip } else { none }
+  if @mode is :holding(strip) | :sending(strip, _) { strip } else { none }
 }
 
 // The cursor stops at the first and last rows.
@@ -76,7 +80,17 @@ pub fn App.find(edit self, typed: Str) {
   @cycle_matches(0)
 }
 
+// Looks for the day that the held strip is to be sent to.
+pub fn App.name_destination(edit self, strip: Id<Scene>, typed: Str) {
+  @mode = if typed.is_blank() {
+    :holding(strip)
+  } else {
+    :sending(strip, search.for_places(@board(), typed))
+  }
+}
+
 pub fn App.cycle_matches(edit self, steps: Int) {
+  if edit @mode is :sending(_, places) { return places.cycle(steps) }
   :finding(strips) = edit @mode else return
   strips.cycle(steps)
   if strips.chosen() is some(strip) { @select(:strip(strip)) }
@@ -110,7 +124,7 @@ pub fn App.shelve(edit self) {
 }
 
 // Makes a strip the last one in a place, and puts it down there.
-fn App.send(edit self, strip: Id<Scene>, to: Place) {
+pub fn App.send(edit self, strip: Id<Scene>, to: Place) {
   scene = "Scene {@board().scenes.at(strip).number}"
   if @board().place_of(strip) == to {
     @notice = :news("{scene} is already on {@board().name_of(to)}.")

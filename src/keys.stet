@@ -3,7 +3,7 @@ import idmap { Id }
 import extra/term_ui as ui
 import extra/tui { Event, Key }
 import ./app { App }
-import ./board { Scene }
+import ./board { Place, Scene }
 import ./search { Search }
 
 const rows_per_jump = 10
@@ -13,6 +13,7 @@ pub fn help(app: App) -> Str {
     :browsing => "Enter pick up  Del shelve  ^K lock  ^Z undo  ^Y redo  ^Q quit"
     :finding(_) => "↑↓ other matches  Enter pick up  Esc stop here"
     :holding(_) => "↑↓ move  ←→ move a day  Enter put down  Del shelve  ^Z undo"
+    :sending(_, _) => "↑↓ other matches  Enter send  Esc back"
   }
 }
 
@@ -26,6 +27,7 @@ pub fn handle(edit app: App, event: Event) -> Bool {
     :browsing => while_browsing(edit app, key)
     :finding(strips) => while_finding(edit app, strips, key)
     :holding(strip) => while_holding(edit app, strip, key)
+    :sending(strip, places) => while_sending(edit app, strip, places, key)
   }
 
   true
@@ -75,12 +77,25 @@ fn while_finding(edit app: App, strips: Search<Id<Scene>>, key: Key) {
 
 fn while_holding(edit app: App, strip: Id<Scene>, key: Key) {
   match key {
+    :char(letter) => app.name_destination(strip, "{letter}")
     :up => app.step(strip, :up)
     :down => app.step(strip, :down)
     :left => app.step(strip, :day_before)
     :right => app.step(strip, :day_after)
     :enter | :escape => app.browse()
     :delete => app.shelve()
+    else => {}
+  }
+}
+
+fn while_sending(edit app: App, strip: Id<Scene>, places: Search<Place>, key: Key) {
+  match key {
+    :char(letter) => app.name_destination(strip, "{places.typed}{letter}")
+    :backspace => app.name_destination(strip, without_last_char(places.typed))
+    :up => app.cycle_matches(-1)
+    :down | :tab => app.cycle_matches(1)
+    :enter => if places.chosen() is some(place) { app.send(strip, place) }
+    :escape => app.pick_up()
     else => {}
   }
 }

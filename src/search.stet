@@ -2,7 +2,7 @@
 import idmap { Id }
 import unicode
 import extra/fuzzy
-import ./board { Board, Scene }
+import ./board { Board, Place, Scene }
 
 // What has been typed, what it matches with the best first, and which of those is chosen.
 pub type Search<T> {
@@ -32,6 +32,16 @@ pub fn for_strips(board: Board, typed: Str) -> Search<Id<Scene>> {
 
   scored.sort_by(((strip, points)) => (exact != strip, -points))
   Search { typed, matches: scored.map(((strip, _)) => strip) }
+}
+
+// Finds days, or the shelf, by name. The one with exactly that name comes first.
+pub fn for_places(board: Board, typed: Str) -> Search<Place> {
+  places = List.filled_by(board.days.by_id.size() + 1, position => board.place_at(position))
+  names = places.map(place => "{board.name_of(place)}")
+  var best = any_case_query(typed).best_match_indexes(names, names.size)
+  exact = unicode.name_key(typed)
+  best.sort_by(index => unicode.name_key(names[index]) != exact)
+  Search { typed, matches: best.map(index => places[index]) }
 }
 
 // One typed word, with its score for each cast number whose character it matches.

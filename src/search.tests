@@ -1,4 +1,5 @@
 import ./board_text
+import ./samples
 
 const film = """
   cast 1 Mara
@@ -42,4 +43,11 @@ test "the matches are cycled in both directions" {
   expect search.chosen() == search.matches[2]
   search.cycle(1)
   expect search.chosen() == search.matches[0]
+}
+
+test "a day or the shelf is found by its name" {
+  board = samples.board_of("Day 11:; Day 1:; Day 2:; 1 Day:")
+  (typed, name) = each(("day 1", "Day 1"), ("1 day", "1 Day"), ("D2", "Day 2"), ("sh", "Shelf"))
+  expect for_places(board, typed).chosen() == samples.place_named(board, name)
+  expect for_places(board, "sunday").chosen() is none
 }

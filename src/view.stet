@@ -125,7 +125,8 @@ table customary_color(is_exterior: Bool, is_night: Bool) -> u8 {
 }
 
 fn draw_day_list(edit frame: Frame, app: App) {
-  current = app.board().position_of(app.selected_place())
+  destination = if app.mode is :sending(_, places) { places.chosen() } else { none }
+  current = app.board().position_of(destination else app.selected_place())
   (first, last) = window(0, app.layout.sections.size, current, frame.rows)
   for position in first..last {
     line = day_line(app.board(), app.layout.sections[position])
@@ -180,18 +181,23 @@ fn status_line(app: App) {
 fn prompt(app: App) {
   match app.mode {
     :browsing => ui.label("Type to find a scene number, a set or a character.", style: muted)
-    :finding(strips) => search_line("Find", strips)
-    :holding(_) => ui.label("")
+    :finding(strips) => search_line("Find", strips, "")
+    :holding(_) => ui.label("Type a day's name to send the strip there.", style: muted)
+    :sending(_, places) => {
+      destination = places.chosen().map(place => "→ {app.board().name_of(place)}")
+      search_line("Send to", places, destination else "")
+    }
   }
 }
 
-fn search_line<T>(title: Str, found: Search<T>) {
+fn search_line<T>(title: Str, found: Search<T>, chosen: Str) {
   ui.row(gap: 2, () => {
     ui.label("{title}: {found.typed}_", style: Style { bold: true })
     if found.matches.is_empty() {
       ui.label("no match", style: warning)
     } else {
       ui.label("{found.at + 1} of {found.matches.size}")
+      ui.label(chosen, style: Style { color: :cyan, bold: true })
     }
   })
 }

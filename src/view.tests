@@ -148,3 +148,24 @@ test "a strip that's found is picked up, but nothing is when there's no match" {
   expect screen.press("\x7f\x7f" + enter + up).contains("↕ 2 ")
   expect screen.outline() == "Mon: 1 12 2; Tue:; Wed!: 3; Thu:; Shelf: 21"
 }
+
+test "a strip is sent to a day whose name is typed" {
+  var screen = week_screen()
+  expect screen.press("21" + enter + "t").contains("Send to: t_  1 of 2  → Tue")
+  expect screen.press(down).contains("2 of 2  → Thu")
+  expect screen.press(enter).contains("Scene 21 is now on Thu.")
+  expect screen.outline() == "Mon: 1 12; Tue: 2; Wed!: 3; Thu: 21; Shelf:"
+  expect screen.app.mode is :browsing
+}
+
+test "a strip stays where it is if it's sent past a lock, to its own day or nowhere" {
+  (name, message) = each(
+    ("thu", "Wed is locked"),
+    ("wed", "Wed is locked"),
+    ("mon", "Scene 1 is already on Mon."),
+    ("sun", "no match"),
+    ("tue" + escape, "› 1 "),
+  )
+  var screen = week_screen()
+  expect screen.press(enter + name + enter).contains(message) and screen.outline() == week_outline
+}
