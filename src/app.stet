@@ -40,6 +40,8 @@ pub type App {
   pub readonly mode: Mode = :browsing,
   // What came of the last key.
   pub notice: Notice = :nothing,
+  // Stays on the screen until a save succeeds.
+  pub save_problem: Text? = none,
 }
 
 pub fn App.new(take board: Board) -> App {

@@ -1,16 +1,18 @@
 // stripboard FILE
 //
-// Shows the board that's in FILE until the user quits.
+// Shows the board that's in FILE until the user quits, and saves each change there.
 import cli
 import io
 import screen_io { ScreenIo }
+import system
 import terminal
 import extra/term_ui as ui
 import ./app { App }
+import ./board_file { BoardFile }
 import ./board_text
 import ./view
 
-// Plans a film shoot on the stripboard in FILE.
+// Plans a film shoot on the stripboard in FILE, which is saved as it changes.
 data Options { file: cli.File }
 
 Options is cli.Cli { file as "FILE" }
@@ -18,13 +20,37 @@ Options is cli.Cli { file as "FILE" }
 // How long the program has to finish after a signal such as SIGTERM.
 const time_to_stop = 5s
 
+const save_interval = 250ms
+
+// `saved_revision` is the revision of the board that the file holds.
+type State { app: App, file: BoardFile, saved_revision: Int = 0 }
+
+fn State.has_unsaved_changes(self) -> Bool { @app.history.revision != @saved_revision }
+
+// After a failure, the user is told and can go on working, and the save is tried again.
+fn State.save_changes(edit self, path: Path) {
+  if not @has_unsaved_changes() { return }
+  @file.save(path, @app.board()) catch e {
+    @app.save_problem = "Not saved: {e}"
+    return
+  }
+
+  @saved_revision = @app.history.revision
+  @app.save_problem = none
+}
+
+fn show(edit state: State, path: Path) {
+  view.show(edit state.app)
+  if state.has_unsaved_changes() and ui.every("save", save_interval) { state.save_changes(path) }
+}
+
 // Takes over the terminal, runs the view until it ends, and then puts the terminal back.
-fn run_on_screen(edit app: App) -> ui.Ending {
+fn run_on_screen(edit state: State, path: Path) -> ui.Ending {
   // Without `uses_alt: false`, a letter that's typed just after Esc would be lost.
   options = ui.Options { uses_mouse: false, uses_alt: false }
   (ending, received) = terminal.full_screen(time_to_stop, screen => with ScreenIo = screen.io() {
-    ui.run(edit app, options, (edit draft, edit provider) => with ui.View = edit provider {
-      view.show(edit draft)
+    ui.run(edit state, options, (edit draft, edit provider) => with ui.View = edit provider {
+      show(edit draft, path)
     })
   })
 
@@ -35,17 +61,25 @@ fn run_on_screen(edit app: App) -> ui.Ending {
 
 fn main() -> u8 {
   options = cli.read<Options>("stripboard") catch e { return cli.report(e) }
-  board = board_text.read(io.read_text(options.file.path())) catch e {
+  path = options.file.path()
+  (file, board) = board_file.open(path) catch e {
     return io.report(1, "stripboard: can't read the board: {e}")
   }
 
-  var app = App.new(board)
-  ending = run_on_screen(edit app) catch e {
-    return io.report(1, "stripboard: can't use the terminal: {e}")
-  }
-
-  match ending {
+  var state = State { app: App.new(board), file }
+  exit_code: u8 = match run_on_screen(edit state, path) {
     :quit => 0
     :interrupted => 130  // as a shell reports Ctrl-C
+  } catch e {
+    io.report(1, "stripboard: can't use the terminal: {e}")
   }
+
+  // The user's work is kept however the screen ended.
+  state.save_changes(path)
+  if state.app.save_problem is some(problem) {
+    Console.print(board_text.write(state.app.board()))
+    return io.report(1, "stripboard: {system.unquoted_line(problem)}. Your board is printed above.")
+  }
+
+  exit_code
 }

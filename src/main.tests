@@ -11,32 +11,43 @@ fn disk_with_board() -> FakeDisk {
 }
 
 with Env = FakeEnv { vars: Map(), arguments: ["week.board"] },
-  Fs, Disk = disk_with_board(),
+  Fs, Disk, FileInfo, FileControl = disk_with_board(),
   Log = FakeLog.new(),
   Signals = FakeSignals.new(),
   Stdin = FakeStdin { input: [], stays_open: true },
   Stdout, Console = FakeStdout.new(),
   Terminal = FakeTerminal.new()
 
+const quit = "\x11"
+const move_first_strip = "\r\x1b[C"
+const after_move = "Mon: 2; Tue: 3 1; Shelf:"
+
+fn saved_outline() -> Text { samples.outline_of(board_file.open("week.board").1) }
+
 test "Ctrl-Q quits, and the terminal is put back" {
   // If the key were lost, the program would rightly keep running.
   run_as_written()
-  Stdin.after(2s, "\x11")
+  Stdin.after(2s, quit)
   expect main() == 0 and Terminal.mode is :normal
   expect Stdout.out.contains("INT. HALL")
+
+  // Nothing was changed, so the file wasn't even tidied.
+  expect Fs.files["week.board"] == samples.text_of("Mon: 1 2; Tue: 3")
 }
 
-test "Ctrl-C isn't a success" {
+test "Ctrl-C isn't a success, but the last move is saved" {
   run_as_written()
-  Stdin.after(1s, "\x03")
-  expect main() == 130
+  Stdin.after(1s, move_first_strip + "\x03")
+  expect main() == 130 and saved_outline() == after_move
 }
 
-test "the terminal is put back after SIGTERM" {
+test "after SIGTERM, the terminal is put back and the last move is saved" {
   run_as_written()  // If the signal were lost, the program would rightly keep running.
+  Stdin.after(990ms, move_first_strip)
   Signals.after(1s, :term)
   _ = main()
   expect Terminal.mode is :normal and Signals.exit_signal == :term
+  expect saved_outline() == after_move
 }
 
 test "it says so if there's no terminal" {
@@ -49,4 +60,13 @@ test "a file that isn't a board is refused, and left alone" {
   Fs.files["week.board"] = copy "day Mon\nshopping list".bytes
   expect main() == 1 and Log.lines.any(line => line.contains("line 2: expected cast, day"))
   expect Fs.files["week.board"] == "day Mon\nshopping list"
+}
+
+test "a board that can't be saved is printed at the end" {
+  run_as_written()
+  Fs.free_bytes = 0
+  Stdin.after(1s, move_first_strip)
+  Stdin.after(2s, quit)
+  expect main() == 1 and Stdout.out.contains("Not saved")
+  expect Stdout.out.contains(board_text.write(samples.board_of(after_move)))
 }

@@ -31,6 +31,7 @@ pub fn show(edit app: App) {
 
   ui.separator()
   details(app)
+  if app.save_problem is some(problem) { ui.label(problem, style: warning) }
   status_line(app)
   ui.label(keys.help(app), style: muted)
 }

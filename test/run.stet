@@ -16,6 +16,15 @@ fn wait_for(terminal: net.Conn, edit screen: tui.Pane, text: Str) {
   }
 }
 
+fn wait_for_save(text: Str) {
+  for _ in 0..100 {
+    if io.read_text("week.board").contains(text) { return }
+    _ = tasks.sleep(100ms)
+  }
+
+  panic("it didn't save {text}")
+}
+
 fn main() {
   program = settings.program("PROGRAM") else panic("PROGRAM isn't set")
   options = exec.Start {
@@ -33,6 +42,11 @@ fn main() {
   wait_for(terminal, edit screen, "Mon: 2 strips, 3 2/8 pg")
   terminal.add("\x1b[B".bytes)
   wait_for(terminal, edit screen, "Scene 2")
+
+  // A move is saved while the program is still running.
+  terminal.add("hall\rtu\r".bytes)
+  wait_for(terminal, edit screen, "Scene 1 is now on Tue.")
+  wait_for_save("day Tue\n1 ")
   terminal.add("\x11".bytes)
 
   // Read to the end, since it can't end while the terminal's buffer is full.
