@@ -162,21 +162,23 @@ pub fn App.toggle_lock(edit self) {
 }
 
 pub fn App.undo(edit self) {
+  bookmark = @bookmark()
   match @history.undo() {
-    some(change) => @show_replayed("Undone", change)
+    some(change) => @show_replayed("Undone", change, bookmark)
     none => @notice = :warning("There's nothing to undo.")
   }
 }
 
 pub fn App.redo(edit self) {
+  bookmark = @bookmark()
   match @history.redo() {
-    some(change) => @show_replayed("Redone", change)
+    some(change) => @show_replayed("Redone", change, bookmark)
     none => @notice = :warning("There's nothing to redo.")
   }
 }
 
 // Goes to what an undo or a redo has changed.
-fn App.show_replayed(edit self, verb: Str, change: Change) {
+fn App.show_replayed(edit self, verb: Str, change: Change, bookmark: Bookmark) {
   held = @held_strip()
   match change {
     :move(move) => {
@@ -187,6 +189,11 @@ fn App.show_replayed(edit self, verb: Str, change: Change) {
     :set_lock(day, _) => {
       @show_change(:banner(:day(day)))
       @notice = :news("{verb}. {@describe_lock(day)}")
+    }
+    :replace(_) => {
+      @show_new_board(bookmark)
+      @notice = :news("{verb}. The whole board was replaced.")
+      return
     }
   }
 
@@ -201,6 +208,27 @@ fn App.show_replayed(edit self, verb: Str, change: Change) {
 fn App.describe_lock(self, id: Id<Day>) -> Text {
   day = @board().days.at(id)
   if day.is_locked { "{day.name} is locked." } else { "{day.name} is unlocked." }
+}
+
+// Where the cursor is, in terms that still mean something on a board with other ids.
+type Bookmark { scene: Text?, place: Text }
+
+fn App.bookmark(self) -> Bookmark {
+  scene = if @selected() is :strip(strip) { some(@board().scenes.at(strip).number) } else { none }
+  Bookmark { scene, place: @board().name_of(@selected_place()) }
+}
+
+fn App.show_new_board(edit self, bookmark: Bookmark) {
+  row: Row = if bookmark.scene is some(number) and @board().find_scene(number) is some(strip) {
+    :strip(strip)
+  } else if @board().find_day(bookmark.place) is some(day) {
+    :banner(:day(day))
+  } else {
+    :banner(@board().place_at(0))
+  }
+
+  @browse()
+  @show_change(row)
 }
 
 // Lists the board again after it has changed, and selects a row.

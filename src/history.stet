@@ -1,8 +1,9 @@
 // A board that can only be changed in ways that can be undone.
 import idmap { Id }
 import ./board { Board, Day, Move, Place, Scene }
+import ./rewrite
 
-pub type Change = move(Move) | set_lock(Id<Day>, Bool)
+pub type Change = move(Move) | set_lock(Id<Day>, Bool) | replace(Frozen<Board>)
 
 // Each list holds the changes that would take the board back, or forward again, with the next one
 // last. They're only applied in that order, so each meets the board, the ids and the locks that it
@@ -27,6 +28,13 @@ pub fn History.move(edit self, move: Move) {
 
 pub fn History.toggle_lock(edit self, day: Id<Day>) {
   back = @apply(:set_lock(day, not @board.days.at(day).is_locked))
+  @record(back)
+}
+
+// Replaces the whole board, unless that would get round one of its locks.
+pub fn History.rewrite(edit self, take board: Board) {
+  rewrite.check_locks(@board, board)
+  back = @apply(:replace(Frozen.of(board)))
   @record(back)
 }
 
@@ -62,6 +70,7 @@ fn History.apply(edit self, change: Change) -> Change {
       @board.set_lock(day, is_locked)
       :set_lock(day, not is_locked)
     }
+    :replace(board) => :replace(Frozen.of(replace(edit @board, board.value)))
   }
 }
 

@@ -128,3 +128,30 @@ test "a move is undone after the lock that was put in its way" {
   history.perform(:undo)
   expect outline_of(history.board) == "Mon: 1 2; Tue:; Wed: 3; Shelf:"
 }
+
+test "moves on both sides of a rewrite are undone and redone" {
+  var history = History.new(board_of("Mon: 1 2; Tue: 3"))
+  history.perform(:send(1, 1))
+  history.rewrite(board_of("Wed: 4 3; Mon: 1"))
+  history.perform(:send(4, 0))
+
+  versions = [
+    "Mon: 1 2; Tue: 3; Shelf:",
+    "Mon: 2; Tue: 3 1; Shelf:",
+    "Wed: 4 3; Mon: 1; Shelf:",
+    "Wed: 3; Mon: 1 4; Shelf:",
+  ]
+  for version in reverse versions[..3] {
+    expect history.undo() is not none and outline_of(history.board) == version
+  }
+
+  for version in versions[1..] {
+    expect history.redo() is not none and outline_of(history.board) == version
+  }
+}
+
+test "a rewrite that's refused changes nothing" {
+  var history = History.new(board_of("Mon!: 1; Tue:"))
+  expect history.rewrite(board_of("Mon!:; Tue: 1")) fails _
+  expect outline_of(history.board) == "Mon!: 1; Tue:; Shelf:" and history.undo() is none
+}
