@@ -1,7 +1,9 @@
 // The state of the interface, and what the user can do to it. There are no ports here.
 import idmap { Id }
 import ./board { Board, Day, Direction, Move, Place, Scene, Section }
+import ./board_text
 import ./history { Change, History }
+import ./rewrite
 import ./search { Search }
 
 pub type Row = banner(Place) | strip(Id<Scene>)
@@ -29,6 +31,11 @@ pub type Mode =
   | finding(Search<Id<Scene>>)
   | holding(Id<Scene>)
   | sending(Id<Scene>, Search<Place>)
+  // The board can't change meanwhile, or accepting the draft later would take that change back.
+  | mending(Draft)
+
+// Text from the editor that wasn't accepted, and why not.
+pub data Draft { text: Text, problem: Text }
 
 pub type Notice = nothing | news(Text) | warning(Text)
 
@@ -105,7 +112,7 @@ pub fn App.pick_up(edit self) {
   }
 }
 
-// Puts down the strip that's held, or ends a search where it is.
+// Puts down the strip that's held, ends a search where it is, or discards a draft.
 pub fn App.browse(edit self) { @mode = :browsing }
 
 pub fn App.step(edit self, strip: Id<Scene>, direction: Direction) {
@@ -160,6 +167,38 @@ pub fn App.toggle_lock(edit self) {
   if @mode is :finding(_) { @browse() }
   @notice = :news(@describe_lock(day))
 }
+
+pub fn App.text_to_edit(self) -> Text {
+  if @mode is :mending(draft) { draft.text } else { board_text.write(@board()) }
+}
+
+// Makes what the user wrote in the editor the board, or else keeps it for them to mend.
+pub fn App.accept_edit(edit self, text: Str) {
+  edited = board_text.read(text) catch bad {
+    line = text.lines()[bad.number - 1].trim()
+    return @refuse_edit(text, "Line {bad.number}: {bad.problem.message}.\n\n{line}")
+  }
+
+  if board_text.write(edited) == board_text.write(@board()) {
+    @browse()
+    @notice = :news("Nothing was changed.")
+    return
+  }
+
+  bookmark = @bookmark()
+  removed = rewrite.scenes_only_on(@board(), edited)
+  @history.rewrite(edited) catch breach { return @refuse_edit(text, "{breach.message()}.") }
+  @show_new_board(bookmark)
+  @notice = if removed.is_empty() {
+    :news("The board is updated.")
+  } else {
+    :warning(
+      "Removed {removed.size.with_noun("scene", "scenes")} (^Z to undo): {removed.join(", ")}"
+    )
+  }
+}
+
+fn App.refuse_edit(edit self, text: Str, problem: Str) { @mode = :mending(Draft { text, problem }) }
 
 pub fn App.undo(edit self) {
   bookmark = @bookmark()

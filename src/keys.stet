@@ -10,10 +10,11 @@ const rows_per_jump = 10
 
 pub fn help(app: App) -> Str {
   match app.mode {
-    :browsing => "Enter pick up  Del shelve  ^K lock  ^Z undo  ^Y redo  ^Q quit"
+    :browsing => "Enter pick up  Del shelve  ^K lock  ^E edit  ^Z undo  ^Y redo  ^Q quit"
     :finding(_) => "↑↓ other matches  Enter pick up  Esc stop here"
     :holding(_) => "↑↓ move  ←→ move a day  Enter put down  Del shelve  ^Z undo"
     :sending(_, _) => "↑↓ other matches  Enter send  Esc back"
+    :mending(_) => "Enter back to the editor  ^D discard the edit"
   }
 }
 
@@ -28,17 +29,22 @@ pub fn handle(edit app: App, event: Event) -> Bool {
     :finding(strips) => while_finding(edit app, strips, key)
     :holding(strip) => while_holding(edit app, strip, key)
     :sending(strip, places) => while_sending(edit app, strip, places, key)
+    :mending(_) => if key is :enter { ui.hand_over() }
   }
 
   true
 }
 
 fn run_command(edit app: App, letter: Char) -> Bool {
+  is_mending = app.mode is :mending(_)
   match letter {
+    'e' => ui.hand_over()
+    'q' => ui.quit()
+    'd' if is_mending => app.browse()
+    'k' | 'z' | 'y' if is_mending => {}
     'k' => app.toggle_lock()
     'z' => app.undo()
     'y' => app.redo()
-    'q' => ui.quit()
     else => return false
   }
 

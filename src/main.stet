@@ -4,8 +4,8 @@
 import cli
 import io
 import screen_io { ScreenIo }
-import system
 import terminal
+import user
 import extra/term_ui as ui
 import ./app { App }
 import ./board_file { BoardFile }
@@ -44,19 +44,57 @@ fn show(edit state: State, path: Path) {
   if state.has_unsaved_changes() and ui.every("save", save_interval) { state.save_changes(path) }
 }
 
+fn open_editor(edit app: App, screen: terminal.Screen) {
+  text = app.text_to_edit()
+  edited = screen.release_while(() => user.any_editor(text, io.temp_folder(), ".board")) catch e {
+    app.notice = :warning("Can't open the editor: {e}")
+    return
+  }
+
+  match edited {
+    :saved(written) => app.accept_edit(written)
+    :no_editor => app.notice = :warning("Set VISUAL or EDITOR to your editor's command.")
+    :failed(_) => app.notice = :warning("The editor failed, so nothing was changed.")
+    :draft_left(left_in, _) =>
+      app.notice = :warning("The editor failed. Your text is in {left_in.display()}")
+  }
+}
+
 // Takes over the terminal, runs the view until it ends, and then puts the terminal back.
 fn run_on_screen(edit state: State, path: Path) -> ui.Ending {
   // Without `uses_alt: false`, a letter that's typed just after Esc would be lost.
   options = ui.Options { uses_mouse: false, uses_alt: false }
   (ending, received) = terminal.full_screen(time_to_stop, screen => with ScreenIo = screen.io() {
-    ui.run(edit state, options, (edit draft, edit provider) => with ui.View = edit provider {
-      show(edit draft, path)
-    })
+    ui.run_with_hand_over(
+      edit state,
+      options,
+      (edit draft, edit provider) => with ui.View = edit provider { show(edit draft, path) },
+      on_hand_over: (edit current) => {
+        // The editor may stay open for hours, and no timer runs until it's closed.
+        current.save_changes(path)
+        open_editor(edit current.app, screen)
+      },
+    )
   })
 
   // If a signal stopped the program, it exits by that signal once main has returned.
   if received is some(signal) { Signals.exit_with_signal(signal) }
   ending
+}
+
+// Returns true if there was any.
+fn print_unsaved_work(app: App) -> Bool {
+  if app.save_problem is some(problem) {
+    Console.print(board_text.write(app.board()))
+    io.print_error("stripboard: {problem}. Your board is printed above.")
+  }
+
+  if app.mode is :mending(draft) {
+    Console.print(draft.text)
+    io.print_error("stripboard: your last edit wasn't accepted. Its text is printed above.")
+  }
+
+  app.save_problem is not none or app.mode is :mending(_)
 }
 
 fn main() -> u8 {
@@ -76,10 +114,5 @@ fn main() -> u8 {
 
   // The user's work is kept however the screen ended.
   state.save_changes(path)
-  if state.app.save_problem is some(problem) {
-    Console.print(board_text.write(state.app.board()))
-    return io.report(1, "stripboard: {system.unquoted_line(problem)}. Your board is printed above.")
-  }
-
-  exit_code
+  if print_unsaved_work(state.app) { 1 } else { exit_code }
 }

@@ -1,7 +1,8 @@
 // These tests run the real main on a fake terminal. Time is simulated, so waiting takes no time.
+import exec { FakeExec, FakeStreams, Scripts }
 import sockets { FakeSignals }
 import system { FakeDisk, FakeEnv, FakeLog, FakeStdin, FakeStdout }
-import unix { FakeTerminal }
+import unix { FakeProcess, FakeTerminal }
 import ./samples
 
 fn disk_with_board() -> FakeDisk {
@@ -69,4 +70,18 @@ test "a board that can't be saved is printed at the end" {
   Stdin.after(2s, quit)
   expect main() == 1 and Stdout.out.contains("Not saved")
   expect Stdout.out.contains(board_text.write(samples.board_of(after_move)))
+}
+
+test "it says so if there's no editor"
+    with Exec, Scripts = FakeExec.new(), Net = FakeStreams.new(), Process = FakeProcess.new() {
+  run_as_written()
+  Stdin.after(1s, "\x05")
+  Stdin.after(2s, quit)
+  expect main() == 0 and Stdout.out.contains("Set VISUAL or EDITOR")
+}
+
+test "an edit that's still waiting to be mended is printed at the end" {
+  var app = App.new(samples.board_of("Mon: 1"))
+  app.accept_edit("an hour of notes")
+  expect print_unsaved_work(app) and Stdout.out.contains("an hour of notes")
 }

@@ -34,6 +34,13 @@ pub fn show(edit app: App) {
   if app.save_problem is some(problem) { ui.label(problem, style: warning) }
   status_line(app)
   ui.label(keys.help(app), style: muted)
+
+  if app.mode is :mending(draft) {
+    ui.dialog("draft", "Your edit isn't on the board yet", width: :percent(85), gap: 1, () => {
+      ui.text(draft.problem)
+      ui.text(keys.help(app), style: muted)
+    })
+  }
 }
 
 fn strip_lists(app: App, rows: Size) {
@@ -175,12 +182,13 @@ fn status_line(app: App) {
   match app.notice {
     :nothing => prompt(app)
     :news(text) => ui.label(text, style: Style { color: :green })
-    :warning(text) => ui.label(text, style: warning)
+    :warning(text) => ui.column(height: :at_most(3), () => ui.text(text, style: warning))
   }
 }
 
 fn prompt(app: App) {
   match app.mode {
+    :browsing if app.board().order.is_empty() => ui.label("Press ^E to write in days and scenes.")
     :browsing => ui.label("Type to find a scene number, a set or a character.", style: muted)
     :finding(strips) => search_line("Find", strips, "")
     :holding(_) => ui.label("Type a day's name to send the strip there.", style: muted)
@@ -188,6 +196,7 @@ fn prompt(app: App) {
       destination = places.chosen().map(place => "→ {app.board().name_of(place)}")
       search_line("Send to", places, destination else "")
     }
+    :mending(_) => ui.label("")
   }
 }
 

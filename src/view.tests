@@ -11,6 +11,7 @@ const delete = "\x1b[3~"
 const enter = "\r"
 const escape = "\x1b"
 const lock = "\x0b"
+const open_editor = "\x05"
 const undo = "\x1a"
 const redo = "\x19"
 
@@ -168,4 +169,72 @@ test "a strip stays where it is if it's sent past a lock, to its own day or nowh
   )
   var screen = week_screen()
   expect screen.press(enter + name + enter).contains(message) and screen.outline() == week_outline
+}
+
+// Presses a key that opens the editor, and there replaces one piece of text with another.
+fn Screen.edit_text(edit self, key: Str, from: Str, to: Str) -> Text {
+  _ = @press(key)
+  expect @session.take_hand_over()
+  @app.accept_edit(@app.text_to_edit().replace(from, to))
+  @press("")
+}
+
+test "a note from the editor is shown, and can be undone" {
+  var screen = week_screen()
+  _ = screen.press(down)
+  shown = screen.edit_text(open_editor, "7/8\n", "7/8\n# Check the tide\n")
+  expect shown.contains("Check the tide") and shown.contains("› 12 ")
+  expect not screen.press(undo).contains("Check the tide")
+}
+
+test "an edit that changes nothing leaves nothing to undo" {
+  var screen = week_screen()
+  expect screen.edit_text(open_editor, "day Mon", "DAY  Mon").contains("Nothing was changed.")
+  expect screen.press(undo).contains("nothing to undo")
+}
+
+test "a scene that an edit removes is named" {
+  var screen = week_screen()
+  expect screen.edit_text(open_editor, "\n1 ", "\n;; ").contains("Removed 1 scene (^Z to undo): 1")
+  expect screen.press(undo).contains("Undone.") and screen.outline() == week_outline
+}
+
+test "an edit with a mistake is kept until it's mended" {
+  var screen = week_screen()
+  _ = screen.press(lock)
+  shown = screen.edit_text(open_editor, "7/8\n", "7/9\n# Check the tide\n")
+  expect shown.contains("Line 11: a length is written as") and shown.contains("| 7/9")
+
+  _ = screen.press(undo + lock + delete + escape + "x")
+  expect screen.outline() == "Mon!: 1 12; Tue: 2; Wed!: 3; Thu:; Shelf: 21"
+  expect screen.edit_text(enter, "7/9", "6/8").contains("The board is updated.")
+  expect screen.press("pier" + escape).contains("Check the tide")
+}
+
+test "an edit can't take a strip across a locked day, and can be discarded" {
+  var screen = week_screen()
+  shown = screen.edit_text(open_editor, "day Tue\n", "day Tue\nlocked day Wed\nday Fri\n")
+  expect shown.contains("another day has that name")
+  expect screen.edit_text(enter, "locked day Wed\n3", "3").contains("Wed is locked, so scene 2")
+  expect not screen.press("\x04").contains("Your edit") and screen.outline() == week_outline
+}
+
+type Press = arrow(u8) | letter(u8) | command(u8) | rewrite
+
+test "whatever is pressed, undoing it all brings back the first board" (presses: List<Press>) {
+  var screen = week_screen()
+  for press in presses.first_items(40) {
+    _ = match press {
+      :arrow(n) => screen.press([up, down, left, right, enter, enter, end][n % 7])
+      :letter(n) => screen.press(["t", "m", "s", "1", "k", " ", "\x7f", escape][n % 8])
+      :command(n) => screen.press([delete, lock, undo, redo][n % 4])
+      :rewrite => screen.edit_text(open_editor, "day Tue\n", "day Tue\n# Rain\n")
+    }
+
+    expect screen.app.layout.sections == screen.app.board().sections()
+    if screen.app.held_strip() is some(strip) { expect screen.app.selected() == :strip(strip) }
+  }
+
+  _ = screen.press(undo.repeat(min(presses.size, 40)))
+  expect screen.app.text_to_edit() == board_text.write(board_text.read(week))
 }

@@ -33,9 +33,11 @@ fn main() {
     rows: 24,
     columns: 80,
     input_permit: exec.any_input(),
+    settings: [exec.EnvVar { name: "VISUAL", value: "sh editor.sh" }],
   }
 
   io.save("week.board", "day Mon\n1 | INT. HALL | | 2 3/8\n2 | EXT. PIER | | 7/8\nday Tue\n")
+  io.save("editor.sh", `printf 'Your note? '; read note; echo "# $note" >> "$1"`)
   :started(child) = exec.start("{program} week.board", options) else panic("it didn't start")
   terminal = Exec.stream(child, :input) else panic("it has no terminal")
   var screen = tui.Pane.new(80, 24, 0)
@@ -47,6 +49,13 @@ fn main() {
   terminal.add("hall\rtu\r".bytes)
   wait_for(terminal, edit screen, "Scene 1 is now on Tue.")
   wait_for_save("day Tue\n1 ")
+
+  // The editor gets the terminal, and then the board comes back with the note.
+  terminal.add("\x05".bytes)
+  wait_for(terminal, edit screen, "Your note?")
+  terminal.add("Ask about the boat\r".bytes)
+  wait_for(terminal, edit screen, "The board is updated.")
+  wait_for_save("shelf\n# Ask about the boat\n")
   terminal.add("\x11".bytes)
 
   // Read to the end, since it can't end while the terminal's buffer is full.
