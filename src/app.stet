@@ -200,6 +200,13 @@ pub fn App.accept_edit(edit self, text: Str) {
 
 fn App.refuse_edit(edit self, text: Str, problem: Str) { @mode = :mending(Draft { text, problem }) }
 
+pub fn App.load(edit self, take board: Board) {
+  bookmark = @bookmark()
+  @history.load(board)
+  @show_new_board(bookmark)
+  @notice = :news("The file is loaded. ^Z puts your own board back in its place.")
+}
+
 pub fn App.undo(edit self) {
   bookmark = @bookmark()
   match @history.undo() {

@@ -6,7 +6,7 @@ import ./board_text
 pub data ChangedElsewhere {}
 
 pub ChangedElsewhere is Shown {
-  fn text(self) -> LogLine { "someone else has changed the file" }
+  fn text(self) -> LogLine { "someone else has changed the file (^R loads it)" }
 }
 
 // What this program knows to be its own in the file, and so may replace.

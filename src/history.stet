@@ -34,6 +34,12 @@ pub fn History.toggle_lock(edit self, day: Id<Day>) {
 // Replaces the whole board, unless that would get round one of its locks.
 pub fn History.rewrite(edit self, take board: Board) {
   rewrite.check_locks(@board, board)
+  @load(board)
+}
+
+// Takes up a board that someone else has saved. Its locks are the ones that count, as they would be
+// if the program were started again.
+pub fn History.load(edit self, take board: Board) {
   back = @apply(:replace(Frozen.of(board)))
   @record(back)
 }

@@ -18,7 +18,8 @@ pub fn help(app: App) -> Str {
   }
 }
 
-// Returns false for a key that's left to the event loop, such as Ctrl-C.
+// Returns false for a key that's left to main, such as Ctrl-R, or to the event loop, such as
+// Ctrl-C.
 pub fn handle(edit app: App, event: Event) -> Bool {
   :key(key, mods) = event else return false
   app.notice = :nothing
@@ -41,7 +42,7 @@ fn run_command(edit app: App, letter: Char) -> Bool {
     'e' => ui.hand_over()
     'q' => ui.quit()
     'd' if is_mending => app.browse()
-    'k' | 'z' | 'y' if is_mending => {}
+    'k' | 'z' | 'y' | 'r' if is_mending => {}
     'k' => app.toggle_lock()
     'z' => app.undo()
     'y' => app.redo()

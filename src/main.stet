@@ -35,12 +35,28 @@ fn State.save_changes(edit self, path: Path) {
     return
   }
 
+  @mark_saved()
+}
+
+fn State.reload(edit self, path: Path) {
+  (file, board) = board_file.open(path) catch e {
+    @app.notice = :warning("Can't load the file: {e}")
+    return
+  }
+
+  @file = file
+  @app.load(board)
+  @mark_saved()
+}
+
+fn State.mark_saved(edit self) {
   @saved_revision = @app.history.revision
   @app.save_problem = none
 }
 
 fn show(edit state: State, path: Path) {
   view.show(edit state.app)
+  if ui.is_pressed(:char('r'), mods: :ctrl) { state.reload(path) }
   if state.has_unsaved_changes() and ui.every("save", save_interval) { state.save_changes(path) }
 }
 

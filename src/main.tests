@@ -1,7 +1,9 @@
 // These tests run the real main on a fake terminal. Time is simulated, so waiting takes no time.
 import exec { FakeExec, FakeStreams, Scripts }
+import io
 import sockets { FakeSignals }
 import system { FakeDisk, FakeEnv, FakeLog, FakeStdin, FakeStdout }
+import tasks
 import unix { FakeProcess, FakeTerminal }
 import ./samples
 
@@ -84,4 +86,22 @@ test "an edit that's still waiting to be mended is printed at the end" {
   var app = App.new(samples.board_of("Mon: 1"))
   app.accept_edit("an hour of notes")
   expect print_unsaved_work(app) and Stdout.out.contains("an hour of notes")
+}
+
+test "someone else's save is kept, and can be loaded and then undone" {
+  run_as_written()
+  theirs = "Mon: 3; Tue: 2 1; Shelf:"
+  (last_keys, exit_code, expected) =
+    each(("", 1, theirs), ("\x12", 0, theirs), ("\x12\x1a", 0, after_move))
+  Stdin.after(2s, move_first_strip)
+  Stdin.after(3s, last_keys + quit)
+  (exited_with, _) = tasks.all(
+    () => main(),
+    () => {
+      _ = tasks.sleep(1s)
+      io.save("week.board", samples.text_of(theirs))
+    },
+  )
+  expect exited_with == exit_code and saved_outline() == expected
+  expect Stdout.out.contains("Not saved: someone else has changed the file")
 }
