@@ -13,7 +13,9 @@ pub data Scene {
   notes: List<Text> = [],
 }
 
-pub fn Scene.cast_text(self) -> Text { @cast.map(number => "{number}").join(", ") }
+pub fn Scene.cast_text(self, separator: Str) -> Text {
+  @cast.map(number => "{number}").join(separator)
+}
 
 pub data Day { name: Text, is_locked: Bool = false, notes: List<Text> = [] }
 

@@ -62,7 +62,8 @@ pub fn write(board: Board) -> Text {
 
 // The columns have fixed widths, so that one long set doesn't change every line of the file.
 fn write_strip(edit out: Text, scene: Scene) {
-  out.add("{scene.number.pad_end(4)} | {scene.set.pad_end(36)} | {scene.cast_text().pad_end(10)}")
+  cast = scene.cast_text(", ")
+  out.add("{scene.number.pad_end(4)} | {scene.set.pad_end(36)} | {cast.pad_end(10)}")
   out.add(" | {pages.text(scene.length)}\n")
   write_notes(edit out, scene.notes, "       ")
 }

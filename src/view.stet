@@ -45,13 +45,23 @@ pub fn show(edit app: App) {
 
 fn strip_lists(app: App, rows: Size) {
   shelf_row = app.layout.shelf_row()
-  ui.canvas((edit frame) => draw_rows(edit frame, app, 0, shelf_row))
+  ui.canvas((edit frame) => draw_calendar(edit frame, app, shelf_row))
 
   // The shelf gets more room while the cursor is on it.
   room = max(if app.cursor >= shelf_row { rows / 2 } else { rows / 4 }, 1)
   ui.canvas(height: :fixed(min(app.layout.rows.size - shelf_row, room)), (edit frame) => {
-    draw_rows(edit frame, app, shelf_row, app.layout.rows.size)
+    draw_rows(edit frame, app, window(shelf_row, app.layout.rows.size, app.cursor, frame.rows))
   })
+}
+
+// The last line says what's out of sight, or a day that's cut off by the shelf would look complete.
+fn draw_calendar(edit frame: Frame, app: App, row_count: Size) {
+  (first, last) = window(0, row_count, app.cursor, max(frame.rows - 1, 1))
+  if last - first < row_count {
+    frame.put(2, frame.rows - 1, "↑ {first} above  ↓ {row_count - last} below", muted)
+  }
+
+  draw_rows(edit frame, app, (first, last))
 }
 
 // Returns the part of start..end that fits, with `middle` as near to its middle as it can be.
@@ -60,8 +70,8 @@ fn window(start: Size, end: Size, middle: Size, height: Size) -> (Size, Size) {
   (first, min(first + height, end))
 }
 
-fn draw_rows(edit frame: Frame, app: App, start: Size, end: Size) {
-  (first, last) = window(start, end, app.cursor, frame.rows)
+fn draw_rows(edit frame: Frame, app: App, visible: (Size, Size)) {
+  (first, last) = visible
   mark = if app.held_strip() is none { "›" } else { "↕" }
   for at in first..last {
     line = match app.layout.rows[at] {
@@ -109,7 +119,7 @@ fn strip_line(app: App, strip: Id<Scene>, columns: Size) -> Line {
   scene = app.board().scenes.at(strip)
   number = scene.number.pad_end(number_columns)
   has_notes = if scene.notes.is_empty() { "" } else { " *" }
-  cast = fitted(scene.cast_text(), min(columns / 6, max_cast_columns))
+  cast = fitted(scene.cast_text(","), min(columns / 6, max_cast_columns))
   is_match = app.mode is :finding(strips) and strips.matches.has(strip)
   paper = Style { color: :numbered(16), background: :numbered(strip_color(scene.set)) }
   Line {

@@ -56,7 +56,7 @@ test "the screen shows the strips, each day's total and the shelf" {
   expect screen.press("").lines()[..15].join("\n") == """
       ━━ Mon ━━                           3 2/8 pg │› Mon             3 2/8
     › 1    INT. KITCHEN - DAY *     1        2 3/8 │  Tue                 1
-      12   EXT. PIER - NIGHT        1, 2       7/8 │  Wed          lock 4/8
+      12   EXT. PIER - NIGHT        1,2        7/8 │  Wed          lock 4/8
       ━━ Tue ━━                               1 pg │  Thu                 0
       2    INT. LAMP ROOM - NIGHT   2            1 │  Shelf             1/8
       ━━ Wed ━━                     LOCKED  4/8 pg │
@@ -65,7 +65,7 @@ test "the screen shows the strips, each day's total and the shelf" {
                                                    │
                                                    │
       ━━ Shelf ━━                           1/8 pg │
-      21   INT. KITCHEN - NIGHT     2, 9       1/8 │
+      21   INT. KITCHEN - NIGHT     2,9        1/8 │
     ────────────────────────────────────────────────────────────────────────
     Mon: 2 strips, 3 2/8 pg · Scene 1 with Mara
     Needs steam
@@ -84,6 +84,7 @@ test "a long board scrolls to the cursor" {
   var screen = Screen.new(board_of("Mon: {List.filled_by(99, i => "{i + 1}").join(" ")}; Tue: 100"))
   shown = screen.press(down.repeat(59))
   expect shown.contains("› 60 ") and shown.contains("Mon: 99 strips, 618 6/8 pg")
+  expect shown.contains("↑ 52 above  ↓ 33 below")
 }
 
 test "any size of screen can be drawn" {
