@@ -22,8 +22,15 @@ const time_to_stop = 5s
 
 const save_interval = 250ms
 
-// `saved_revision` is the revision of the board that the file holds.
-type State { app: App, file: BoardFile, saved_revision: Int = 0 }
+type State {
+  app: App,
+  file: BoardFile,
+  // The revision of the board that the file holds.
+  saved_revision: Int = 0,
+  // Where editors that failed have left the user's text. It's said again at the end, since a signal
+  // that stops the editor also stops the screen.
+  editor_failures: List<Text> = [],
+}
 
 fn State.has_unsaved_changes(self) -> Bool { @app.history.revision != @saved_revision }
 
@@ -60,19 +67,22 @@ fn show(edit state: State, path: Path) {
   if state.has_unsaved_changes() and ui.every("save", save_interval) { state.save_changes(path) }
 }
 
-fn open_editor(edit app: App, screen: terminal.Screen) {
-  text = app.text_to_edit()
+fn State.open_editor(edit self, screen: terminal.Screen) {
+  text = @app.text_to_edit()
   edited = screen.release_while(() => user.any_editor(text, io.temp_folder(), ".board")) catch e {
-    app.notice = :warning("Can't open the editor: {e}")
+    @app.notice = :warning("Can't open the editor: {e}")
     return
   }
 
   match edited {
-    :saved(written) => app.accept_edit(written)
-    :no_editor => app.notice = :warning("Set VISUAL or EDITOR to your editor's command.")
-    :failed(_) => app.notice = :warning("The editor failed, so nothing was changed.")
-    :draft_left(left_in, _) =>
-      app.notice = :warning("The editor failed. Your text is in {left_in.display()}")
+    :saved(written) => @app.accept_edit(written)
+    :no_editor => @app.notice = :warning("Set VISUAL or EDITOR to your editor's command.")
+    :failed(_) => @app.notice = :warning("The editor failed, so nothing was changed.")
+    :draft_left(left_in, _) => {
+      message = "The editor failed. Your text is in {left_in.display()}"
+      @app.notice = :warning(message)
+      @editor_failures.push(message)
+    }
   }
 }
 
@@ -88,7 +98,7 @@ fn run_on_screen(edit state: State, path: Path) -> ui.Ending {
       on_hand_over: (edit current) => {
         // The editor may stay open for hours, and no timer runs until it's closed.
         current.save_changes(path)
-        open_editor(edit current.app, screen)
+        current.open_editor(screen)
       },
     )
   })
@@ -130,5 +140,6 @@ fn main() -> u8 {
 
   // The user's work is kept however the screen ended.
   state.save_changes(path)
+  for message in state.editor_failures { io.print_error("stripboard: {message}") }
   if print_unsaved_work(state.app) { 1 } else { exit_code }
 }
