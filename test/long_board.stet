@@ -1,0 +1,29 @@
+// Works on a board of 20,000 scenes over 2,000 days, which is far longer than any film's.
+import ./driver { wait_for_save }
+
+fn long_board() -> Text {
+  var text = "cast 1 Mara\ncast 2 Elias\n"
+  for day in 1..=2000 {
+    text.add(if day % 100 == 0 { "locked day Day {day}\n" } else { "day Day {day}\n" })
+    for scene in day * 10 - 9..=day * 10 {
+      set = if scene == 19_123 { "EXT. QUARRY" } else { "INT. ROOM {scene % 97}" }
+      text.add("{scene} | {set} - DAY | {scene % 2 + 1} | 1 3/8\n")
+    }
+  }
+
+  text
+}
+
+fn main() {
+  var program = driver.start(long_board(), `echo "# Still here" >> "$1"`)
+  program.press("", "Day 1: 10 strips, 13 6/8 pg")
+  program.press("qry", "Scene 19123 with Elias")
+  program.press("\rday 1\r", "Day 100 is locked")
+  program.press("950\r", "Day 1950: 11 strips, 15 1/8 pg")
+  program.press("\r" + "\x1b[C".repeat(50), "Day 2000 is locked")
+  program.press("\x1a".repeat(51), "nothing to undo")
+  program.press("", "Day 1913: 10 strips, 13 6/8 pg")
+  program.press("\x05", "The board is updated.")
+  wait_for_save("# Still here")
+  _ = program.quit()
+}
