@@ -14,3 +14,25 @@
 4. Every change can be undone, and undoing a move puts every day back in exactly its previous order.
 5. Every scene is on exactly one day, or on the shelf.
 6. Nobody's work is lost without a word: not a move, not a note, and not what someone else saved.
+
+## Other rules
+- The arrows never take a strip onto the shelf or off it. A strip that's sent, or moved with ← or →,
+  goes last in its day. Each press of an arrow is one step to undo.
+- Undo reaches back to when the program was started. Locks, edits and loading the file are undone
+  like moves, in order.
+- In a search, each word has to match within the scene's number, its set or one character's name.
+  Case and accents are ignored, and an exact scene number or day name comes first.
+- Lengths are written in eighths and never reduced. 1/2 and 11/8 are refused, and 0 is allowed.
+- No two scenes share a number and no two days a name, whatever their case, and no day is named
+  Shelf. A cast number needs no `cast` line. Strips above the first day are on the shelf.
+- An edit obeys the locks that the board had when the editor opened, even one that the edit takes
+  off. It can't rename or remove a locked day, add or remove that day's scenes, or move a strip
+  across it. It can change those scenes' sets, cast, lengths and notes.
+- Deleting a strip's line in the editor removes the scene, and the program names what was removed.
+- An edit that's refused is kept, and the board can't change until it's mended or discarded.
+- A file that was changed outside the program is taken as it is, with its own locks, at the start
+  or by Ctrl-R. It's never overwritten before it has been loaded.
+- A save lays the file out afresh. Lines that begin with `;;` are dropped, and notes among the `cast`
+  lines move to the top. Those notes on the whole board are shown only in the editor.
+- If a board can't be saved, or an edit is still refused, quitting prints its text and exits with 1.
+  A file that isn't a board also exits with 1, and Ctrl-C saves and exits with 130.
