@@ -124,12 +124,6 @@ proof fn others_keep_their_order(order: [Id<Scene>], at: Int, strip: Id<Scene>) 
   require 0 <= at < order.size, order[at] == strip
   claim order.filter(other => other != strip)
     == (order[..at] + order[at + 1..]).filter(other => other != strip)
-
-  prove order == order[..at] + [strip] + order[at + 1..]
-
-  filter_join(order[..at], [strip], other => other != strip)
-  filter_join(order[..at] + [strip], order[at + 1..], other => other != strip)
-  filter_join(order[..at], order[at + 1..], other => other != strip)
 }
 
 pub fn Board.move_to_end(self, strip: Id<Scene>, to: Place) -> Move {

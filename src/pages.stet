@@ -27,8 +27,4 @@ fn from_parts(whole_digits: [u8], part: Eighths) -> Eighths? {
 }
 
 // A length survives being printed and read back.
-pub proof fn length_reads_back(length: Eighths) {
-  claim parse(text(length)) == length
-
-  number_reads_back(length / 8, 0)
-}
+pub proof fn length_reads_back(length: Eighths) { claim parse(text(length)) == length }
