@@ -172,6 +172,58 @@ test "a strip stays where it is if it's sent past a lock, to its own day or nowh
   expect screen.press(enter + name + enter).contains(message) and screen.outline() == week_outline
 }
 
+const call_sheet = [
+  "Day 1 Mon 22 Mar",
+  "Day 2 Tue 23 Mar",
+  "Day 9 Thu 1 Apr",
+  "Day 12 Tue 6 Apr",
+  "Day 15 Fri 9 Apr",
+  "Day 16 Mon 12 Apr",
+  "Day 22 Tue 20 Apr",
+]
+
+// Picks up the one strip, which is on the shelf, and types. The prompt then has to show the place
+// with this name, and Enter has to send the strip there.
+fn expect_sent_to(days: [Str], typed: Str, name: Str) {
+  var screen = Screen.new(samples.board_with_days(days))
+  expect screen.press(enter + typed).lines().any(line => line.trim_end().ends_with("→ {name}"))
+  _ = screen.press(enter)
+  board = screen.app.board()
+  expect board.name_of(board.place_of(samples.strip_named(board, "1"))) == name
+}
+
+test "a day that's named as on a call sheet is chosen by its number or its date" {
+  (typed, name) = each(
+    ("day 2", "Day 2 Tue 23 Mar"),
+    ("day 1", "Day 1 Mon 22 Mar"),
+    ("DAY 22", "Day 22 Tue 20 Apr"),
+    ("9 apr", "Day 15 Fri 9 Apr"),
+    ("12 apr", "Day 16 Mon 12 Apr"),
+    ("12 ap", "Day 16 Mon 12 Apr"),
+    ("22", "Day 22 Tue 20 Apr"),
+    ("22" + down, "Day 1 Mon 22 Mar"),
+    ("tue", "Day 2 Tue 23 Mar"),
+    ("tue" + down, "Day 12 Tue 6 Apr"),
+    ("tue" + down + down, "Day 22 Tue 20 Apr"),
+    ("d15", "Day 15 Fri 9 Apr"),
+    ("sh", "Shelf"),
+  )
+  expect_sent_to(call_sheet, typed, name)
+}
+
+test "a day that isn't on the call sheet has no match" {
+  var screen = Screen.new(samples.board_with_days(call_sheet))
+  expect screen.press(enter + "day 40").contains("no match")
+}
+
+test "punctuation ends a word in a day's name" {
+  expect_sent_to(["Day 10: Fri 12 Mar", "Day 12: Tue 16 Mar"], "day 12", "Day 12: Tue 16 Mar")
+}
+
+test "a day's whole name is chosen over an earlier day's that begins with it" {
+  expect_sent_to(["Day 1 pickups", "Day 1"], "day 1", "Day 1")
+}
+
 // Presses a key that opens the editor, and there replaces one piece of text with another.
 fn Screen.edit_text(edit self, key: Str, from: Str, to: Str) -> Text {
   _ = @press(key)
