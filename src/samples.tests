@@ -25,7 +25,7 @@ pub fn text_of(outline: Str) -> Text {
 pub fn board_of(outline: Str) -> Board { board_text.read(text_of(outline)) }
 
 // These days, whose names needn't fit in an outline, with scene 1 on the shelf.
-pub fn board_with_days(names: [Str]) -> Board {
+pub fn board_with_days(names: [Text]) -> Board {
   board_text.read(names.map(name => "day {name}\n").join("") + text_of("Shelf: 1"))
 }
 

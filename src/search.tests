@@ -1,3 +1,4 @@
+import zone
 import ./board_text
 import ./samples
 
@@ -50,4 +51,113 @@ test "a day or the shelf is found by its name" {
   (typed, name) = each(("day 1", "Day 1"), ("1 day", "1 Day"), ("D2", "Day 2"), ("sh", "Shelf"))
   expect for_places(board, typed).chosen() == samples.place_named(board, name)
   expect for_places(board, "sunday").chosen() is none
+}
+
+fn offered(board: Board, typed: Str) -> List<Text> {
+  for_places(board, typed).matches.map(place => board.name_of(place))
+}
+
+type DayOfYear = Int where 0 <= it < 365
+type ShootLength = Int where 1 <= it <= 120
+
+test "every day of any shoot is chosen by its number, and by its date" (
+  start: DayOfYear,
+  length: ShootLength,
+) {
+  dates = List.filled_by(length, day => Moment.epoch() + 24h * (start + day))
+  names = List.filled_by(length, day => "Day {day + 1} {zone.format("%a %-d %b", dates[day])}")
+  board = samples.board_with_days(names)
+  for day, name in names {
+    for typed in ["day {day + 1}", "{day + 1}", zone.format("%-d %b", dates[day])] {
+      expect offered(board, typed).first() == name
+    }
+  }
+}
+
+// The model's names are made from these words, so it never has to split or fold any text. They're
+// few, and parts of one another, so that most of what's typed fits several days.
+table Word | plain: Str | capitalized: Str | accented: Str {
+  day      | "day"      | "Day"            | "DÀY"
+  da       | "da"       | "DA"             | "da\u{301}"
+  sh       | "sh"       | "Sh"             | "šh"
+  shelf    | "shelf"    | "Shelf"          | "shélf"
+  one      | "1"        | "1"              | "1"
+  two      | "2"        | "2"              | "2"
+  twelve   | "12"       | "12"             | "12"
+  two_a    | "2a"       | "2A"             | "2å"
+}
+
+table Gap | text: Str {
+  space   | " "
+  colon   | ": "
+  dash    | "–"
+}
+
+type Spelling = plain | capitalized | accented
+data Written { word: Word, spelling: Spelling = :plain }
+type Words = List<Written> where 1 <= it.size <= 4
+data Name { words: Words, gap: Gap = :space }
+type Names = List<Name> where it.size <= 8
+
+fn Name.plain(self) -> Text { @words.map(written => written.word.plain).join(@gap.text) }
+
+fn Name.text(self) -> Text {
+  spellings = @words.map(written => match written.spelling {
+    :plain => written.word.plain
+    :capitalized => written.word.capitalized
+    :accented => written.word.accented
+  })
+
+  spellings.join(@gap.text)
+}
+
+fn Name.has_words_from(self, start: Size, typed: Name) -> Bool {
+  for at, written in typed.words {
+    word = @words.get(start + at)?.word else return false
+    may_be_unfinished = at == typed.words.size - 1 and written.word is not :one | :two | :twelve
+    is_start = may_be_unfinished and word.plain.starts_with(written.word.plain)
+    if word != written.word and not is_start { return false }
+  }
+
+  true
+}
+
+// `names` has the days in calendar order, and then the shelf.
+fn model_offers(names: [Name], typed: Name) -> List<Text> {
+  query = fuzzy.query(unicode.lower(typed.text()))
+  matches = query.best_match_indexes(names.map(name => name.text()), names.size)
+  by_calendar = matches.sorted().map(index => names[index])
+
+  var order = by_calendar.filter(name => unicode.lower(name.text()) == unicode.lower(typed.text()))
+  order.append(by_calendar.filter(name => name.plain() == typed.plain()))
+  for start in 0..4 {
+    order.append(by_calendar.filter(name => name.has_words_from(start, typed)))
+  }
+
+  order.append(matches.map(index => names[index]))
+  Set.of(order.map(name => name.text())).keys()
+}
+
+test "places are offered in the order that a plain model gives" (drawn: Names, other: Name) {
+  var names = List<Name>()
+  for name in drawn {
+    taken = names.map(earlier => unicode.lower(earlier.text())) + ["shelf"]
+    if not taken.has(unicode.lower(name.text())) { names.push(name) }
+  }
+
+  board = samples.board_with_days(names.map(name => name.text()))
+  names.push(Name { words: [Written { word: :shelf, spelling: :capitalized }] })
+
+  var queries = names + [other]
+  for first in Word.all {
+    queries.push(Name { words: [Written { word: first }] })
+    for second in Word.all {
+      queries.push(Name { words: [Written { word: first }, Written { word: second }] })
+    }
+  }
+
+  for typed in queries {
+    text = typed.text()
+    expect (text, offered(board, text)) == (text, model_offers(names, typed))
+  }
 }

@@ -172,7 +172,7 @@ test "a strip stays where it is if it's sent past a lock, to its own day or nowh
   expect screen.press(enter + name + enter).contains(message) and screen.outline() == week_outline
 }
 
-const call_sheet = [
+const call_sheet: List<Text> = [
   "Day 1 Mon 22 Mar",
   "Day 2 Tue 23 Mar",
   "Day 9 Thu 1 Apr",
@@ -184,7 +184,7 @@ const call_sheet = [
 
 // Picks up the one strip, which is on the shelf, and types. The prompt then has to show the place
 // with this name, and Enter has to send the strip there.
-fn expect_sent_to(days: [Str], typed: Str, name: Str) {
+fn expect_sent_to(days: [Text], typed: Str, name: Str) {
   var screen = Screen.new(samples.board_with_days(days))
   expect screen.press(enter + typed).lines().any(line => line.trim_end().ends_with("→ {name}"))
   _ = screen.press(enter)
