@@ -1,6 +1,9 @@
 # Notes
 
 ## Open questions
+- **Should typed punctuation have to be in a day's name?** It does, since which days match was to
+  stay as it is. So `day-2` doesn't offer "Day 2" at all, though that has just those words, and it
+  does offer "Day 1 - 22 Mar".
 - **Is the shelf a way around a locked day?** The shelf has no date, so a strip that goes to it or
   comes from it crosses no day. Otherwise one lock would stop anything from being scheduled on one
   side of it. So two deliberate moves, to the shelf and then off it, can take a strip from before a
@@ -14,14 +17,20 @@
 4. Every change can be undone, and undoing a move puts every day back in exactly its previous order.
 5. Every scene is on exactly one day, or on the shelf.
 6. Nobody's work is lost without a word: not a move, not a note, and not what someone else saved.
+7. Of the days that match, one whose name has the typed words, together and in order, is offered
+   before one that only has those letters scattered through it.
+8. Enter sends the strip to the day that the prompt shows, unless a lock refuses it.
 
 ## Other rules
 - The arrows never take a strip onto the shelf or off it. A strip that's sent, or moved with ← or →,
   goes last in its day. Each press of an arrow is one step to undo.
 - Undo reaches back to when the program was started. Locks, edits and loading the file are undone
   like moves, in order.
-- In a search, each word has to match within the scene's number, its set or one character's name.
-  Case and accents are ignored, and an exact scene number or day name comes first.
+- In a search for a strip, each word has to match within the scene's number, its set or one
+  character's name. Case and accents are ignored, and an exact scene number comes first.
+- A day's whole name comes first whatever its case and accents. Of names that differ only in their
+  accents, the one that's spelled as typed comes first, and the rest go in calendar order.
+- If what's typed for a day has no letters or digits, it has no words to be found together.
 - Lengths are written in eighths and never reduced. 1/2 and 11/8 are refused, and 0 is allowed.
 - No two scenes share a number and no two days a name, whatever their case, and no day is named
   Shelf. A cast number needs no `cast` line. Strips above the first day are on the shelf.

@@ -29,6 +29,23 @@ Page Up, Page Down, Home and End move the cursor further. Strips have their cust
 for inside by day, yellow for outside by day, blue for inside at night and green for outside at
 night. A `*` marks one that has notes.
 
+## Naming a day
+A day, or the shelf, matches if its name has the letters of each word that you type, in order. The
+prompt shows where Enter will send the strip, and ↓ goes through the matches in this order:
+
+1. The one whose whole name is what you typed.
+2. Those whose name has your words next to each other, in the order typed. The name where they start
+   at the earliest word comes first. Ties go in calendar order, with the shelf last.
+3. The others, with the closest first, as when `d15` finds "Day 15 Fri 9 Apr".
+
+A word is a run of letters and digits, and case and accents are ignored. Your last word may be just
+the start of one, unless it ends in a digit: `12 ap` is together in "Mon 12 Apr", but `day 2` isn't
+in "Day 22".
+
+A bare number can be a shoot day or a date, and the name that has it earlier comes first. With names
+as on a call sheet, that's the shoot day: `22` chooses "Day 22 Tue 20 Apr", and ↓ goes on to
+"Day 1 Mon 22 Mar". To choose by the date, add the month, as in `22 mar`.
+
 ## The board as text
 The file and the editor show the same text. That's where you add days, scenes, cast and notes.
 
@@ -59,6 +76,7 @@ The file and the editor show the same text. That's where you add days, scenes, c
   and read.
 - Longer runs of undo and redo, and which move each arrow asks for. Both are compared with a plain
   model.
+- The order in which days are offered, which is also compared with a plain model.
 - Searching, the keys and what's drawn, on boards of up to 20,000 scenes.
 - Saving, with a failing disk and with two programs that save at once.
 

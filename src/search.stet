@@ -1,5 +1,6 @@
 // Finding things on the board from a few typed letters.
 import idmap { Id }
+import text_search
 import unicode
 import extra/fuzzy
 import ./board { Board, Place, Scene }
@@ -34,14 +35,74 @@ pub fn for_strips(board: Board, typed: Str) -> Search<Id<Scene>> {
   Search { typed, matches: scored.map(((strip, _)) => strip) }
 }
 
-// Finds days, or the shelf, by name. The one with exactly that name comes first.
+// Finds days, or the shelf, by name. The fuzzy query decides which match, but its order is the last
+// resort: it scores each word wherever it is, so "day 2" fits "Day 1 Mon 22 Mar" as well as any.
 pub fn for_places(board: Board, typed: Str) -> Search<Place> {
   places = List.filled_by(board.days.by_id.size() + 1, position => board.place_at(position))
   names = places.map(place => "{board.name_of(place)}")
   var best = any_case_query(typed).best_match_indexes(names, names.size)
-  exact = unicode.name_key(typed)
-  best.sort_by(index => unicode.name_key(names[index]) != exact)
-  Search { typed, matches: best.map(index => places[index]) }
+  phrase = Phrase.new(typed)
+  best.sort_by(position => rank(phrase.fit(names[position]), position))
+  Search { typed, matches: best.map(position => places[position]) }
+}
+
+// How a name fits what was typed. Two days' names may differ only in their accents.
+type Fit = whole_name | whole_name_but_for_accents | together_from(word: Size) | scattered
+
+// Lower comes first. `position` is in the calendar, with the shelf last. Scattered matches all rank
+// the same, so a sort leaves them in the order that they had.
+fn rank(fit: Fit, position: Size) -> (Int, Size, Size) {
+  match fit {
+    :whole_name => (0, 0, position)
+    :whole_name_but_for_accents => (1, 0, position)
+    :together_from(word) => (2, word, position)
+    :scattered => (3, 0, 0)
+  }
+}
+
+// What's typed for a day, in the forms in which it's compared with each name.
+type Phrase { key: Text, folded: Text, words: List<Text> }
+
+fn Phrase.new(typed: Str) -> Phrase {
+  folded = text_search.fold(unicode.trim(typed))
+  Phrase { key: unicode.name_key(typed), folded, words: words_of(folded) }
+}
+
+fn Phrase.fit(self, name: Str) -> Fit {
+  if unicode.name_key(name) == @key { return :whole_name }
+  folded = text_search.fold(name)
+  if folded == @folded { return :whole_name_but_for_accents }
+  if @find_in(words_of(folded)) is some(word) { :together_from(word) } else { :scattered }
+}
+
+// Returns the earliest of a name's words from which the phrase's words follow one another.
+fn Phrase.find_in(self, words: [Text]) -> Size? {
+  last = try @words.last()
+  leading = @words[..@words.size - 1]
+  for end in leading.size..words.size {
+    start = end - leading.size
+    if words[start..end] == leading and can_stand_for(last, words[end]) { return start }
+  }
+
+  none
+}
+
+// The last word may not be typed to its end yet, but a number is taken as it is: 2 isn't 22 or 2A.
+fn can_stand_for(last_typed: Str, word: Str) -> Bool {
+  (_, digits) = unicode.split_suffix_where(last_typed, unicode.is_digit)
+  if digits.is_empty() { word.starts_with(last_typed) } else { word == last_typed }
+}
+
+fn words_of(text: Str) -> List<Text> {
+  parts = unicode.split_where(text, char => not is_in_word(char))
+  parts.filter(part => not part.is_empty()).map(word => "{word}")
+}
+
+// A mark that folding leaves, such as a Hindi vowel sign, is part of its letter.
+fn is_in_word(char: Char) -> Bool {
+  unicode.is_letter(char)
+    or unicode.is_digit(char)
+    or unicode.category(char) is :nonspacing_mark | :spacing_mark
 }
 
 // One typed word, with its score for each cast number whose character it matches.

@@ -57,6 +57,23 @@ fn offered(board: Board, typed: Str) -> List<Text> {
   for_places(board, typed).matches.map(place => board.name_of(place))
 }
 
+test "a whole name comes first without its accents, unless another day is spelled that way" {
+  board = samples.board_with_days(["Día 1 pickups", "Día 1", "Diá 1"])
+  expect offered(board, each("dia 1", " DIA 1 ")) == ["Día 1", "Diá 1", "Día 1 pickups"]
+  expect offered(board, "diá 1") == ["Diá 1", "Día 1", "Día 1 pickups"]
+}
+
+test "words and numbers are whole in any script" {
+  expect offered(samples.board_with_days(["दिन २२", "दिन २ सोम"]), "दिन २")[0] == "दिन २ सोम"
+  expect offered(samples.board_with_days(["दिन 1", "कल नई"]), "न")[0] == "कल नई"
+}
+
+test "punctuation that's typed has to be in the name, but isn't a word" {
+  board = samples.board_with_days(["Day 1: Mon 22 Mar", "Day 2: Tue", "Day 2"])
+  expect offered(board, "day 2:") == ["Day 2: Tue"]
+  expect offered(board, ":") == ["Day 2: Tue", "Day 1: Mon 22 Mar"]
+}
+
 type DayOfYear = Int where 0 <= it < 365
 type ShootLength = Int where 1 <= it <= 120
 
