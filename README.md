@@ -77,6 +77,7 @@ The file and the editor show the same text. That's where you add days, scenes, c
 - Longer runs of undo and redo, and which move each arrow asks for. Both are compared with a plain
   model.
 - The order in which days are offered, which is also compared with a plain model.
+- That Enter sends a strip to the day that the prompt shows.
 - Searching, the keys and what's drawn, on boards of up to 20,000 scenes.
 - Saving, with a failing disk and with two programs that save at once.
 

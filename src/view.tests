@@ -224,6 +224,36 @@ test "a day's whole name is chosen over an earlier day's that begins with it" {
   expect_sent_to(["Day 1 pickups", "Day 1"], "day 1", "Day 1")
 }
 
+type Position = Int where 0 <= it <= 7  // The call sheet's days, and then the shelf.
+
+test "Enter sends the strip where the prompt shows, unless a lock is in the way" (
+  from: Position,
+  locked: Position,
+  downs: Position,
+) {
+  var board = samples.board_with_days(call_sheet)
+  strip = samples.strip_named(board, "1")
+  _ = board.move(board.move_to_end(strip, board.place_at(from)))
+  if board.place_at(locked) is :day(day) { board.set_lock(day, true) }
+
+  var screen = Screen.new(board)
+  shown = screen.press(enter + each("day 2", "apr", "h", "day 40") + down.repeat(downs))
+  said = screen.press(enter)
+
+  names = call_sheet + ["Shelf"]
+  to = names.find_where(name => shown.contains("→ {name}")) else from
+  shelf = call_sheet.size
+  is_on_route = if from == shelf or to == shelf {
+    locked == from or locked == to
+  } else {
+    min(from, to) <= locked <= max(from, to)
+  }
+
+  is_refused = from != to and locked != shelf and is_on_route
+  expect said.contains("is locked") == is_refused
+  expect screen.app.board().place_of(strip) == board.place_at(if is_refused { from } else { to })
+}
+
 // Presses a key that opens the editor, and there replaces one piece of text with another.
 fn Screen.edit_text(edit self, key: Str, from: Str, to: Str) -> Text {
   _ = @press(key)
