@@ -4,11 +4,6 @@
 - **Should typed punctuation have to be in a day's name?** It does, since which days match was to
   stay as it is. So `day-2` doesn't offer "Day 2" at all, though that has just those words, and it
   does offer "Day 1 - 22 Mar".
-- **Is the shelf a way around a locked day?** The shelf has no date, so a strip that goes to it or
-  comes from it crosses no day. Otherwise one lock would stop anything from being scheduled on one
-  side of it. So two deliberate moves, to the shelf and then off it, can take a strip from before a
-  locked day to after it. One move never can.
-- **May a locked day's strips change order?** They may, since that isn't into, out of or across it.
 
 ## What must always hold
 1. A day's page count is the exact sum of its strips' eighths.
@@ -22,6 +17,9 @@
 8. Enter sends the strip to the day that the prompt shows, unless a lock refuses it.
 
 ## Other rules
+- The shelf has no date, so a move to it or from it crosses no day. Two moves, to the shelf and then
+  off it, can take a strip from before a locked day to after it.
+- A locked day's strips may change order.
 - The arrows never take a strip onto the shelf or off it. A strip that's sent, or moved with ← or →,
   goes last in its day. Each press of an arrow is one step to undo.
 - Undo reaches back to when the program was started. Locks, edits and loading the file are undone
