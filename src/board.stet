@@ -42,6 +42,20 @@ pub type Board {
   claim @homes.joins(@days.by_id, @scenes.by_id)
   // Every scene has exactly one strip, and every strip has a scene.
   claim every id: Id<Scene> { @order.count_of(id) == Int(@scenes.has(id)) }
+  // Each scene is found by its number and each day by its name, and by no other.
+  claim every key: Text {
+    every id: Id<Scene> {
+      (@scenes.find(key) == id) == (@scenes.get(id) is some(scene) and is_key(key, scene.number))
+    }
+  }
+
+  claim every key: Text {
+    every id: Id<Day> {
+      (@days.find(key) == id) == (@days.get(id) is some(day) and is_key(key, day.name))
+    }
+  }
+
+spec fn is_key(key: Text, name: Text) -> Bool { unicode.name_key(name) == key }
 
 pub fn Board.new() -> Board { Board {} }
 

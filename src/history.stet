@@ -15,6 +15,8 @@ pub type History {
   undos: List<Change> = [],
   redos: List<Change> = [],
 }
+  // No change gets round a lock. Those that are left out put back a board together with its locks.
+  claim every method except [undo, redo, load, apply] { rewrite.keeps_locks(old @board, @board) }
 
 pub fn History.new(take board: Board) -> History { History { board } }
 
@@ -33,6 +35,9 @@ pub fn History.toggle_lock(edit self, day: Id<Day>) {
 
 // Replaces the whole board, unless that would get round one of its locks.
 pub fn History.rewrite(edit self, take board: Board) {
+  claim succeeds == rewrite.keeps_locks(old @board, old board)
+  claim if succeeds { identical(@board, old board) } else { identical(self, old self) }
+
   rewrite.check_locks(@board, board)
   @load(board)
 }

@@ -1,6 +1,8 @@
 // What locks allow when a whole board is rewritten as text. The two boards share no ids, so their
 // days are matched by name and their scenes by number.
-import ./board { Board }
+import idmap { Id }
+import unicode
+import ./board { Board, Day, Scene }
 
 pub type Breach = day_gone(day: Text) | strip_moved(day: Text, scene: Text)
 
@@ -12,20 +14,105 @@ pub fn Breach.message(self) -> Text {
   }
 }
 
+// Where a scene is, as seen from one day.
+pub type Side = earlier | on_the_day | later | unscheduled
+
+// A scene that's shelved, or isn't on the board, is unscheduled.
+pub spec fn side_of(board: Board, scene_key: Text, day: Id<Day>) -> Side {
+  strip = board.scenes.find(scene_key) else return :unscheduled
+  home = board.homes.owner_of(strip) else return :unscheduled
+  if home == day { :on_the_day } else if board.is_before(home, day) { :earlier } else { :later }
+}
+
+pub table lock_allows(was: Side, now: Side) -> Bool {
+  :on_the_day | :on_the_day => true
+  :on_the_day | _           => false  // out of it
+  _           | :on_the_day => false  // into it
+  :earlier    | :later      => false  // across it
+  :later      | :earlier    => false
+  _           | _           => true
+}
+
+// True if each day that's locked on `before` is still on `after`, and no scene has gone into, out
+// of or across it.
+pub spec fn keeps_locks(before: Board, after: Board) -> Bool {
+  every day_key: Text {
+    if before.days.find(day_key) is some(day) and before.is_locked(day) {
+      after.days.find(day_key) is some(kept) and keeps_sides(before, day, after, kept)
+    }
+  }
+}
+
+pub spec fn keeps_sides(before: Board, day: Id<Day>, after: Board, kept: Id<Day>) -> Bool {
+  every scene_key: Text {
+    lock_allows(side_of(before, scene_key, day), side_of(after, scene_key, kept))
+  }
+}
+
 // The position of a scene's day in each calendar, or none if it's shelved or isn't on that board.
 type Journey { scene: Text, from: Size?, to: Size? }
 
 // Fails with a Breach of any lock that `before` has, even one that `after` takes off.
 pub fn check_locks(before: Board, after: Board) {
+  claim succeeds == keeps_locks(before, after)
+
   journeys = journeys_between(before, after)
   for was_at, day in before.days.by_id.values {
+    invariant every day_key: Text {
+      if before.days.find(day_key) is some(id)
+          and before.is_locked(id)
+          and before.days.by_id.position_of(id) < was_at {
+        after.days.find(day_key) is some(kept) and keeps_sides(before, id, after, kept)
+      }
+    }
+
+    spec id = before.days.by_id.id_at(was_at)
+    prove before.days.get(id) == day
     if not day.is_locked { continue }
+    prove before.is_locked(id)
+    prove before.days.find(unicode.name_key(day.name)) == id
     kept = after.find_day(day.name) else fail Breach.day_gone(day.name)
     now_at = after.position_of(:day(kept))
     if journeys.first_where(journey => journey.touches(was_at, now_at)) is some(journey) {
+      spec key = unicode.name_key(journey.scene)
+      prove journey.is_of(key, before, after)
+      proof touches_breaks_lock(journey, key, before, id, after, kept)
+      prove not keeps_sides(before, id, after, kept)
       fail Breach.strip_moved(day.name, journey.scene)
     }
+
+    prove every key: Text {
+      lock_allows(side_of(before, key, id), side_of(after, key, kept))
+    } by {
+      if journeys.first_where(journey => journey.is_of(key, before, after)) is some(journey) {
+        touches_breaks_lock(journey, key, before, id, after, kept)
+      }
+    }
+
+    prove keeps_sides(before, id, after, kept)
   }
+}
+
+spec fn position_by_key(board: Board, scene_key: Text) -> Int? {
+  day = try board.homes.owner_of(try board.scenes.find(scene_key))
+  board.days.by_id.position_of(day)
+}
+
+spec fn Journey.is_of(self, key: Text, before: Board, after: Board) -> Bool {
+  @from == position_by_key(before, key) and @to == position_by_key(after, key)
+}
+
+proof fn touches_breaks_lock(
+  journey: Journey,
+  key: Text,
+  before: Board,
+  day: Id<Day>,
+  after: Board,
+  kept: Id<Day>,
+) {
+  require journey.is_of(key, before, after), before.days.has(day), after.days.has(kept)
+  claim journey.touches(before.days.by_id.position_of(day), after.days.by_id.position_of(kept))
+    == not lock_allows(side_of(before, key, day), side_of(after, key, kept))
 }
 
 // True if the scene enters, leaves or crosses the day that was at one position and is now at
@@ -36,6 +123,16 @@ fn Journey.touches(self, was_at: Size, now_at: Size) -> Bool {
 }
 
 fn journeys_between(before: Board, after: Board) -> List<Journey> {
+  claim every journey in result {
+    journey.is_of(unicode.name_key(journey.scene), before, after)
+  }
+
+  claim every key: Text {
+    if before.scenes.find(key) is not none or after.scenes.find(key) is not none {
+      result.any(journey => journey.is_of(key, before, after))
+    }
+  }
+
   added = scenes_only_on(after, before)
   numbers = before.scenes.by_id.values.map(scene => scene.number) + added
   numbers.map(scene => Journey {
@@ -46,12 +143,20 @@ fn journeys_between(before: Board, after: Board) -> List<Journey> {
 }
 
 fn day_position(board: Board, number: Str) -> Size? {
+  claim result == position_by_key(board, unicode.name_key(number))
+
   day = try board.homes.owner_of(try board.find_scene(number))
   board.position_of(:day(day))
 }
 
 // Returns the numbers of the scenes that `board` has and `other` doesn't.
 pub fn scenes_only_on(board: Board, other: Board) -> List<Text> {
+  claim every id: Id<Scene> {
+    if board.scenes.get(id) is some(scene) {
+      result.has(scene.number) == (other.find_scene(scene.number) is none)
+    }
+  }
+
   numbers = board.scenes.by_id.values.map(scene => scene.number)
   numbers.filter(number => other.find_scene(number) is none)
 }
