@@ -75,6 +75,28 @@ pub spec fn Board.strips_in(self, place: Place) -> [Id<Scene>] {
   @order.filter(strip => @place_of(strip) == place)
 }
 
+// True if the boards differ in nothing but the order inside `homes`'s groups, which nothing reads.
+pub spec fn Board.is_same_as(self, other: Board) -> Bool {
+  @has_same_contents(other)
+    and identical(@days, other.days)
+    and @order == other.order
+    and every strip: Id<Scene> { @homes.owner_of(strip) == other.homes.owner_of(strip) }
+}
+
+// Compares all that neither a move nor a lock changes.
+pub spec fn Board.has_same_contents(self, other: Board) -> Bool {
+  identical(self, Board { ..other, days: @days, homes: @homes, order: @order })
+}
+
+// So the same board has the same days and scenes, and each place has its strips in the same order.
+pub proof fn same_boards_list_the_same(a: Board, b: Board, place: Place) {
+  require a.is_same_as(b)
+  claim a.strips_in(place) == b.strips_in(place)
+  claim identical(a.scenes, b.scenes) and identical(a.days, b.days)
+
+  filter_same(a.order, strip => a.place_of(strip) == place, strip => b.place_of(strip) == place)
+}
+
 pub fn Board.name_of(self, place: Place) -> Str {
   match place {
     :day(day) => @days.at(day).name

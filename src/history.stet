@@ -5,38 +5,101 @@ import ./rewrite
 
 pub type Change = move(Move) | set_lock(Id<Day>, Bool) | replace(Frozen<Board>)
 
+// True if the change can be applied to `before`, and `after` is what comes of it.
+spec fn Change.leads(self, before: Board, after: Board) -> Bool {
+  opaque
+  match self {
+    :move(move) => before.move_leads_to(move, after)
+    :set_lock(day, is_locked) => before.lock_leads_to(day, is_locked, after)
+    :replace(board) => after.is_same_as(board.value)
+  }
+}
+
 // Each list holds the changes that would take the board back, or forward again, with the next one
 // last. They're only applied in that order, so each meets the board, the ids and the locks that it
 // was made for.
+type Trail {
+  undos: List<Change> = [],
+  redos: List<Change> = [],
+  // Every board that undo and redo can reach, oldest first. Only proofs keep these.
+  versions: ProofOnly<List<Board>>,
+}
+
+// True if each undo leads from one version to the one before, and each redo to the one after.
+spec fn Trail.joins_versions(self) -> Bool {
+  last = @versions.size - 1
+  last == @undos.size + @redos.size
+    and every at in 0..@undos.size { @undos[at].leads(@versions[at + 1], @versions[at]) }
+    and every at in 0..@redos.size {
+      @redos[at].leads(@versions[last - at - 1], @versions[last - at])
+    }
+}
+
 pub type History {
   pub readonly board: Board,
   // Goes up whenever the board changes.
   pub readonly revision: Int = 0,
-  undos: List<Change> = [],
-  redos: List<Change> = [],
+  trail: Trail,
 }
+  // The board is always the version that undo and redo have reached.
+  claim @trail.joins_versions() and @board.is_same_as(@versions()[@now()])
   // No change gets round a lock. Those that are left out put back a board together with its locks.
-  claim every method except [undo, redo, load, apply] { rewrite.keeps_locks(old @board, @board) }
+  claim every method except [undo, redo, load] { rewrite.keeps_locks(old @board, @board) }
+  // The first board is never forgotten.
+  claim every method { identical(@versions()[0], (old self).versions()[0]) }
+  // A save is due whenever the revision has gone up.
+  claim every method { @revision > old @revision or identical(self, old self) }
 
-pub fn History.new(take board: Board) -> History { History { board } }
+pub spec fn History.versions(self) -> [Board] { @trail.versions }
+
+// The position of the current board in `versions`.
+pub spec fn History.now(self) -> Int { @trail.undos.size }
+
+// True if one change was made: its board comes next, in place of any that were undone.
+pub spec fn History.follows(self, earlier: History) -> Bool {
+  @now() == earlier.now() + 1
+    and identical(@versions(), earlier.versions()[..earlier.now() + 1] + [@board])
+}
+
+pub fn History.new(take board: Board) -> History {
+  claim result.now() == 0 and identical(result.versions(), [old board])
+
+  trail = Trail { versions: proof_only([board]) }
+  History { board, trail }
+}
 
 // Fails if a locked day is in the way.
 pub fn History.move(edit self, move: Move) {
   claim if fails { identical(self, old self) }
+  claim fails == (old @board).is_blocked(move)
+  claim if succeeds {
+    (old @board).move_leads_to(move, @board) and @follows(old self)
+  }
 
   back = @board.move(move)
-  @record(:move(back))
+  prove Change.move(back).leads(@board, old @board)
+  @trail.record(:move(back), proof_only(old @board), proof_only(@board))
+  count_change(edit @revision)
 }
 
 pub fn History.toggle_lock(edit self, day: Id<Day>) {
-  back = @apply(:set_lock(day, not @board.days.at(day).is_locked))
-  @record(back)
+  claim (old @board).lock_leads_to(day, not (old @board).is_locked(day), @board)
+  claim @follows(old self)
+
+  was_locked = @board.days.at(day).is_locked
+  @board.set_lock(day, not was_locked)
+  @trail.record(:set_lock(day, was_locked), proof_only(old @board), proof_only(@board))
+  count_change(edit @revision)
 }
 
 // Replaces the whole board, unless that would get round one of its locks.
 pub fn History.rewrite(edit self, take board: Board) {
   claim succeeds == rewrite.keeps_locks(old @board, old board)
-  claim if succeeds { identical(@board, old board) } else { identical(self, old self) }
+  claim if succeeds {
+    identical(@board, old board) and @follows(old self)
+  } else {
+    identical(self, old self)
+  }
 
   rewrite.check_locks(@board, board)
   @load(board)
@@ -45,44 +108,81 @@ pub fn History.rewrite(edit self, take board: Board) {
 // Takes up a board that someone else has saved. Its locks are the ones that count, as they would be
 // if the program were started again.
 pub fn History.load(edit self, take board: Board) {
-  back = @apply(:replace(Frozen.of(board)))
-  @record(back)
+  claim identical(@board, old board) and @follows(old self)
+
+  replaced = Frozen.of(replace(edit @board, board))
+  @trail.record(:replace(replaced), proof_only(old @board), proof_only(@board))
+  count_change(edit @revision)
 }
 
 // Takes back the latest change, and returns the change that did so.
 pub fn History.undo(edit self) -> Change? {
-  change = try @undos.pop()
-  forward = @apply(change)
-  @redos.push(forward)
-  @revision += 1
+  claim never panics except [count_change]
+  claim (result is none) == ((old self).now() == 0)
+  claim @now() == max((old self).now() - 1, 0) and identical(@versions(), (old self).versions())
+
+  change = try @trail.undos.pop()
+  spec (to, from) = (@trail.versions[@trail.undos.size], @trail.versions[@trail.undos.size + 1])
+  proof leads_between_same(change, from, to, @board, to)
+  forward = apply(edit @board, change, proof_only(to))
+  proof leads_between_same(forward, @board, old @board, to, from)
+  @trail.redos.push(forward)
+  count_change(edit @revision)
   change
 }
 
 // Makes the change that was last undone, and returns it.
 pub fn History.redo(edit self) -> Change? {
-  change = try @redos.pop()
-  back = @apply(change)
-  @undos.push(back)
-  @revision += 1
+  claim never panics except [count_change]
+  claim (result is none) == ((old self).now() == @versions().size - 1)
+  claim @now() == (old self).now() + Int(result is not none)
+    and identical(@versions(), (old self).versions())
+
+  change = try @trail.redos.pop()
+  spec (from, to) = (@trail.versions[@trail.undos.size], @trail.versions[@trail.undos.size + 1])
+  proof leads_between_same(change, from, to, @board, to)
+  back = apply(edit @board, change, proof_only(to))
+  proof leads_between_same(back, @board, old @board, to, from)
+  @trail.undos.push(back)
+  count_change(edit @revision)
   change
 }
 
-fn History.record(edit self, take back: Change) {
+// This has a function of its own so that a claim can allow for its overflow, after 2^63 changes.
+fn count_change(edit revision: Int) { revision += 1 }
+
+fn Trail.record(edit self, take back: Change, before: ProofOnly<Board>, after: ProofOnly<Board>) {
+  proved require @joins_versions() and before.is_same_as(@versions[@undos.size])
+  proved require back.leads(after, before)
+  claim @joins_versions() and @undos.size == old @undos.size + 1
+  claim identical(@versions, (old @versions)[..@undos.size] + [after])
+
+  proof leads_between_same(back, after, before, after, @versions[@undos.size])
   @undos.push(back)
   @redos.clear()
-  @revision += 1
+  @versions = proof_only(@versions[..@undos.size] + [after])
 }
 
 // Returns the change that reverses this one.
-fn History.apply(edit self, change: Change) -> Change {
+fn apply(edit board: Board, change: Change, goal: ProofOnly<Board>) -> Change {
+  proved require change.leads(board, goal)
+  claim never panics
+  claim board.is_same_as(goal) and result.leads(board, old board)
+
   match change {
-    :move(move) => :move(@board.move(move) catch _ { panic("a move's way back has no lock on it") })
+    :move(move) => :move(board.move(move) catch _ { panic("a move's way back has no lock on it") })
     :set_lock(day, is_locked) => {
-      @board.set_lock(day, is_locked)
-      :set_lock(day, not is_locked)
+      was_locked = board.days.at(day).is_locked
+      board.set_lock(day, is_locked)
+      :set_lock(day, was_locked)
     }
-    :replace(board) => :replace(Frozen.of(replace(edit @board, board.value)))
+    :replace(other) => :replace(Frozen.of(replace(edit board, other.value)))
   }
+}
+
+proof fn leads_between_same(change: Change, a: Board, b: Board, same_a: Board, same_b: Board) {
+  require change.leads(a, b), a.is_same_as(same_a), b.is_same_as(same_b)
+  claim change.leads(same_a, same_b)
 }
 
 // Undoing a move restores the order of every day, and of the shelf, exactly.
@@ -101,6 +201,20 @@ pub fn undo_restores_every_day(take history: History, move: Move, place: Place) 
     strip => before.place_of(strip) == place,
   )
   proof_only(was_undone and after.strips_in(place) == before.strips_in(place))
+}
+
+// Whatever has been done, undoing it all brings back the first board.
+pub fn undo_reaches_the_first_board(take history: History) -> ProofOnly<Bool> {
+  claim result
+  claim terminates
+
+  spec first = history.versions()[0]
+  loop {
+    invariant identical(history.versions()[0], first)
+    decreases history.now()
+
+    if history.undo() is none { return proof_only(history.board.is_same_as(first)) }
+  }
 }
 
 // No lock stands in the way of taking a move back.

@@ -155,3 +155,15 @@ test "a rewrite that's refused changes nothing" {
   expect history.rewrite(board_of("Mon!:; Tue: 1")) fails _
   expect outline_of(history.board) == "Mon!: 1; Tue:; Shelf:" and history.undo() is none
 }
+
+test "a loaded board's locks don't stop the changes before it from being undone" {
+  var history = History.new(board_of("Mon: 1 2; Tue:; Wed: 3"))
+  history.perform(:send(1, 2))
+  history.load(board_of("Wed!: 2; Tue!:; Mon!: 1 3"))
+  history.perform(:undo)
+  history.perform(:undo)
+  expect outline_of(history.board) == "Mon: 1 2; Tue:; Wed: 3; Shelf:"
+  history.perform(:redo)
+  history.perform(:redo)
+  expect outline_of(history.board) == "Wed!: 2; Tue!:; Mon!: 1 3; Shelf:"
+}

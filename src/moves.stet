@@ -10,7 +10,22 @@ pub data Locked { day: Id<Day> }
 pub type Direction = up | down | day_before | day_after
 
 pub fn Board.set_lock(edit self, day: Id<Day>, is_locked: Bool) {
+  claim (old self).lock_leads_to(day, is_locked, self)
+  claim @lock_leads_to(day, (old self).is_locked(day), old self)
+  claim @is_locked(day) == is_locked
+
   @days.at(day).is_locked = is_locked
+}
+
+// True if `after` is this board with one day locked or unlocked.
+pub spec fn Board.lock_leads_to(self, day: Id<Day>, is_locked: Bool, after: Board) -> Bool {
+  if not @days.has(day) { return false }
+  var days = @days
+  days.at(day).is_locked = is_locked
+  @has_same_contents(after)
+    and identical(after.days, days)
+    and @order == after.order
+    and every strip: Id<Scene> { @homes.owner_of(strip) == after.homes.owner_of(strip) }
 }
 
 // True if going from one place to the other enters, leaves or crosses this day. The shelf has no
@@ -51,6 +66,28 @@ pub fn Board.lock_between(self, from: Place, to: Place) -> Id<Day>? {
   none
 }
 
+// True if the move can be made on this board, and `after` is what comes of it.
+pub spec fn Board.move_leads_to(self, move: Move, after: Board) -> Bool {
+  others = @order.filter(other => other != move.strip)
+  @scenes.has(move.strip)
+    and @has_place(move.to)
+    and move.at < @order.size
+    and move.at <= others.size
+    and not @is_blocked(move)
+    and @has_same_contents(after)
+    and identical(@days, after.days)
+    and after.order == others[..move.at] + [move.strip] + others[move.at..]
+    and every strip: Id<Scene> {
+      after.place_of(strip) == if strip == move.strip { move.to } else { @place_of(strip) }
+    }
+}
+
+pub spec fn Board.is_blocked(self, move: Move) -> Bool {
+  any day: Id<Day> {
+    @is_locked(day) and @is_on_route(day, @place_of(move.strip), move.to)
+  }
+}
+
 // Makes a move unless a locked day is in its way, and returns the move that takes it back.
 pub fn Board.move(edit self, move: Move) -> Move {
   require @scenes.has(move.strip) and @has_place(move.to) and move.at < @order.size
@@ -85,6 +122,11 @@ pub fn Board.move(edit self, move: Move) -> Move {
       and without(@order, move.at) == without(old @order, result.at)
   }
 
+  // So the way back is open, and ends on the same board.
+  claim if succeeds {
+    (old self).move_leads_to(move, self) and @move_leads_to(result, old self)
+  }
+
   // No locked day gains or loses a strip, and no strip that was before one is now after it, or the
   // other way round.
   claim every day: Id<Day> {
@@ -105,6 +147,10 @@ pub fn Board.move(edit self, move: Move) -> Move {
   proof others_keep_their_order(@order, was_at, move.strip)
   _ = @order.remove(was_at)
   spec others = @order
+  prove not others.has(move.strip)
+  proof filter_all(others, other => other != move.strip)
+  prove others == (old @order).filter(other => other != move.strip)
+  prove old @order == others[..was_at] + [move.strip] + others[was_at..]
   @order.insert(move.at, move.strip)
   proof others_keep_their_order(@order, move.at, move.strip)
   prove @order[..move.at] + @order[move.at + 1..] == others
