@@ -3,7 +3,7 @@ import idmap { Groups, Id, NamedIdMap }
 import unicode
 import ./pages { Eighths }
 
-part moves
+part arrow_lemmas, arrows, moves
 
 pub data Scene {
   number: Text,

@@ -171,33 +171,3 @@ proof fn others_keep_their_order(order: [Id<Scene>], at: Int, strip: Id<Scene>) 
   claim order.filter(other => other != strip)
     == (order[..at] + order[at + 1..]).filter(other => other != strip)
 }
-
-pub fn Board.move_to_end(self, strip: Id<Scene>, to: Place) -> Move {
-  Move { strip, to, at: @order.size - 1 }
-}
-
-// Returns the move that an arrow key asks for, or none at an end of the calendar or of the shelf.
-// Up and down pass one strip or one banner.
-pub fn Board.step(self, strip: Id<Scene>, direction: Direction) -> Move? {
-  place = @place_of(strip)
-  at = @order.find(strip) else panic("every scene has a strip")
-  match direction {
-    :up => if @order[..at].find_last_where(other => @place_of(other) == place) is some(above) {
-      Move { strip, to: place, at: above }
-    } else {
-      @move_to_end(strip, try @day_beside(place, -1))
-    }
-    :down => if @order[at + 1..].find_where(other => @place_of(other) == place) is some(offset) {
-      Move { strip, to: place, at: at + 1 + offset }
-    } else {
-      Move { strip, to: try @day_beside(place, 1), at: 0 }
-    }
-    :day_before => @move_to_end(strip, try @day_beside(place, -1))
-    :day_after => @move_to_end(strip, try @day_beside(place, 1))
-  }
-}
-
-fn Board.day_beside(self, place: Place, offset: Int) -> Place? {
-  position = @position_of(place) + offset
-  if place is :day(_) and 0 <= position < @days.by_id.size() { @place_at(position) } else { none }
-}
