@@ -1,29 +1,11 @@
 // The state of the interface, and what the user can do to it. There are no ports here.
 import idmap { Id }
-import ./board { Board, Day, Direction, Move, Place, Scene, Section }
+import ./board { Board, Day, Direction, Move, Place, Scene }
 import ./board_text
 import ./history { Change, History }
+import ./layout { Layout, Row }
 import ./rewrite
 import ./search { Search }
-
-pub type Row = banner(Place) | strip(Id<Scene>)
-
-// The board as it's listed: each day's banner and strips, and then the shelf's.
-pub data Layout { sections: List<Section>, rows: List<Row> }
-
-fn Layout.of(board: Board) -> Layout {
-  sections = board.sections()
-  var rows = List<Row>()
-  for section in sections {
-    rows.push(:banner(section.place))
-    for strip in section.strips { rows.push(:strip(strip)) }
-  }
-
-  Layout { sections, rows }
-}
-
-// Returns the position of the shelf's banner.
-pub fn Layout.shelf_row(self) -> Size { @rows.size - 1 - @sections[@sections.size - 1].strips.size }
 
 // A strip that's held is the one at the cursor.
 pub type Mode =
@@ -50,11 +32,13 @@ pub type App {
   // Stays on the screen until a save succeeds.
   pub save_problem: Text? = none,
 }
+  // The screen is never drawn from a layout that's out of date.
+  claim @layout.lists(@history.board)
 
 pub fn App.new(take board: Board) -> App {
-  layout = Layout.of(board)
-  cursor = layout.rows.find_where(row => row is :strip(_)) else 0
-  App { history: History.new(board), layout, cursor }
+  listed = Layout.of(board)
+  cursor = listed.rows.find_where(row => row is :strip(_)) else 0
+  App { history: History.new(board), layout: listed, cursor }
 }
 
 pub fn App.board(self) -> read Board { @history.board }
@@ -153,7 +137,8 @@ fn App.try_move(edit self, move: Move) -> Bool {
     return false
   }
 
-  @show_change(:strip(move.strip))
+  @layout = Layout.of(@history.board)
+  @select(:strip(move.strip))
   true
 }
 
@@ -164,6 +149,13 @@ pub fn App.toggle_lock(edit self) {
   }
 
   @history.toggle_lock(day)
+  proof layout.locks_dont_show(
+    @layout,
+    old @history.board,
+    day,
+    not (old @history.board).is_locked(day),
+    @history.board,
+  )
   if @mode is :finding(_) { @browse() }
   @notice = :news(@describe_lock(day))
 }
@@ -188,6 +180,7 @@ pub fn App.accept_edit(edit self, text: Str) {
   bookmark = @bookmark()
   removed = rewrite.scenes_only_on(@board(), edited)
   @history.rewrite(edited) catch breach { return @refuse_edit(text, "{breach.message()}.") }
+  @layout = Layout.of(@history.board)
   @show_new_board(bookmark)
   @notice = if removed.is_empty() {
     :news("The board is updated.")
@@ -203,24 +196,31 @@ fn App.refuse_edit(edit self, text: Str, problem: Str) { @mode = :mending(Draft 
 pub fn App.load(edit self, take board: Board) {
   bookmark = @bookmark()
   @history.load(board)
+  @layout = Layout.of(@history.board)
   @show_new_board(bookmark)
   @notice = :news("The file is loaded. ^Z puts your own board back in its place.")
 }
 
 pub fn App.undo(edit self) {
   bookmark = @bookmark()
-  match @history.undo() {
-    some(change) => @show_replayed("Undone", change, bookmark)
-    none => @notice = :warning("There's nothing to undo.")
+  change = @history.undo() else {
+    @notice = :warning("There's nothing to undo.")
+    return
   }
+
+  @layout = Layout.of(@history.board)
+  @show_replayed("Undone", change, bookmark)
 }
 
 pub fn App.redo(edit self) {
   bookmark = @bookmark()
-  match @history.redo() {
-    some(change) => @show_replayed("Redone", change, bookmark)
-    none => @notice = :warning("There's nothing to redo.")
+  change = @history.redo() else {
+    @notice = :warning("There's nothing to redo.")
+    return
   }
+
+  @layout = Layout.of(@history.board)
+  @show_replayed("Redone", change, bookmark)
 }
 
 // Goes to what an undo or a redo has changed.
@@ -228,12 +228,12 @@ fn App.show_replayed(edit self, verb: Str, change: Change, bookmark: Bookmark) {
   held = @held_strip()
   match change {
     :move(move) => {
-      @show_change(:strip(move.strip))
+      @select(:strip(move.strip))
       number = @board().scenes.at(move.strip).number
       @notice = :news("{verb}. Scene {number} is on {@board().name_of(move.to)}.")
     }
     :set_lock(day, _) => {
-      @show_change(:banner(:day(day)))
+      @select(:banner(:day(day)))
       @notice = :news("{verb}. {@describe_lock(day)}")
     }
     :replace(_) => {
@@ -274,12 +274,6 @@ fn App.show_new_board(edit self, bookmark: Bookmark) {
   }
 
   @browse()
-  @show_change(row)
-}
-
-// Lists the board again after it has changed, and selects a row.
-fn App.show_change(edit self, row: Row) {
-  @layout = Layout.of(@board())
   @select(row)
 }
 

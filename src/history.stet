@@ -62,6 +62,7 @@ pub spec fn History.follows(self, earlier: History) -> Bool {
 }
 
 pub fn History.new(take board: Board) -> History {
+  claim identical(result.board, old board)
   claim result.now() == 0 and identical(result.versions(), [old board])
 
   trail = Trail { versions: proof_only([board]) }
@@ -118,6 +119,7 @@ pub fn History.load(edit self, take board: Board) {
 // Takes back the latest change, and returns the change that did so.
 pub fn History.undo(edit self) -> Change? {
   claim never panics except [count_change]
+  claim if result is none { identical(self, old self) }
   claim (result is none) == ((old self).now() == 0)
   claim @now() == max((old self).now() - 1, 0) and identical(@versions(), (old self).versions())
 
@@ -134,6 +136,7 @@ pub fn History.undo(edit self) -> Change? {
 // Makes the change that was last undone, and returns it.
 pub fn History.redo(edit self) -> Change? {
   claim never panics except [count_change]
+  claim if result is none { identical(self, old self) }
   claim (result is none) == ((old self).now() == @versions().size - 1)
   claim @now() == (old self).now() + Int(result is not none)
     and identical(@versions(), (old self).versions())

@@ -321,3 +321,107 @@ test "whatever is pressed, undoing it all brings back the first board" (presses:
   _ = screen.press(undo.repeat(min(presses.size, 40)))
   expect screen.app.text_to_edit() == board_text.write(board_text.read(week))
 }
+
+fn in_pages(eighths: Int) -> Text {
+  whole = if eighths >= 8 or eighths == 0 { "{eighths / 8}" } else { "" }
+  part = if eighths % 8 > 0 { "{eighths % 8}/8" } else { "" }
+  "{whole} {part}".trim()
+}
+
+// The lines of one column of the screen that aren't blank, without the cursor or any padding.
+fn column_of(shown: Str, column: Size) -> List<Text> {
+  cells = shown.lines()
+    .filter_map(line => if line.contains("│") { line.split_text("│").get(column) } else { none })
+  lines = cells.map(cell => cell.words().filter(word => word != "›" and word != "↕").join(" "))
+  lines.filter(line => not line.is_empty())
+}
+
+// Works out every row and total of a sample board without its sections or its layout.
+fn expect_drawn(app: App, shown: Str) {
+  board = app.board()
+  places = board.days.by_id.ids().map(day => Place.day(day)) + [Place.shelf]
+  var rows = List<Text>(), day_list = List<Text>()
+  for place in places {
+    strips = board.order.filter(strip => board.place_of(strip) == place)
+    scenes = strips.map(strip => board.scenes.at(strip))
+    (name, total) = (board.name_of(place), in_pages(scenes.sum(scene => scene.length)))
+    has_lock = place is :day(day) and board.days.at(day).is_locked
+    rows.push("━━ {name} ━━ {if has_lock { "LOCKED " } else { "" }}{total} pg")
+    rows.append(scenes.map(scene => "{scene.number} INT. HALL {in_pages(scene.length)}"))
+    day_list.push("{name} {if has_lock { "lock " } else { "" }}{total}")
+    if place == app.selected_place() {
+      expect shown.contains("{name}: {strips.size.with_noun("strip", "strips")}, {total} pg")
+    }
+  }
+
+  expect column_of(shown, 0) == rows and column_of(shown, 1) == day_list
+}
+
+type SceneNumber = Int where 1 <= it <= 5
+
+table Gesture | keys: Str {
+  move_up     | enter + up
+  move_down   | enter + down
+  day_before  | enter + left
+  day_after   | enter + right
+  send        | enter + "tue" + enter
+  shelve      | escape + delete
+  toggle_lock | lock
+}
+
+// The same scenes and days in other orders, so that their ids differ too.
+table Version | outline: Str {
+  first       | "Mon: 1 2; Tue: 3; Wed: 4; Shelf: 5"
+  reversed    | "Wed: 5 4; Tue!: 3; Mon: 2; Shelf: 1"
+  shorter     | "Tue: 4 5 1; Shelf:"
+}
+
+type Deed =
+  | find_and(SceneNumber, Gesture)
+  | lengthen
+  | rewrite(Version)
+  | load(Version)
+  | undo
+  | redo
+
+type Deeds = List<Deed> where it.size <= 20
+
+fn Screen.perform(edit self, deed: Deed) {
+  match deed {
+    :find_and(number, gesture) => _ = @press("{number}{gesture.keys}")
+    :lengthen => @app.accept_edit(@app.text_to_edit().replace("| 3/8", "| 10 7/8"))
+    :rewrite(version) => @app.accept_edit(samples.text_of(version.outline))
+    :load(version) => @app.load(board_of(version.outline))
+    :undo => _ = @press(undo)
+    :redo => _ = @press(redo)
+  }
+}
+
+test "the rows and totals on the screen follow every change, undo and redo" (deeds: Deeds) {
+  var screen = Screen.new(board_of(Version.first.outline), (80, 40))
+  var versions: List<Text> = [screen.app.text_to_edit()], now = 0
+  for deed in deeds {
+    revision = screen.app.history.revision
+    screen.perform(deed)
+    shown = screen.press(if screen.app.mode is :mending(_) { "\x04" } else { escape })
+    if deed is :undo {
+      now = max(now - 1, 0)
+    } else if deed is :redo {
+      now = min(now + 1, versions.size - 1)
+    } else if screen.app.history.revision != revision {
+      now += 1
+      versions.truncate(now)
+      versions.push(screen.app.text_to_edit())
+    }
+
+    expect screen.app.text_to_edit() == versions[now]
+    expect_drawn(screen.app, shown)
+  }
+}
+
+test "Page Down, Page Up and Home move the cursor further" {
+  var screen = Screen.new(board_of("Mon: {List.filled_by(30, i => "{i + 1}").join(" ")}"))
+  expect screen.press("\x1b[6~\x1b[6~").contains("› 21 ")
+  expect screen.press("\x1b[5~").contains("› 11 ")
+  expect screen.press("\x1b[H").contains("› ━━ Mon")
+}
