@@ -1,6 +1,6 @@
 // The state of the interface, and what the user can do to it. There are no ports here.
 import idmap { Id }
-import ./board { Board, Day, Direction, Move, Place, Scene }
+import ./board { Board, Day, Direction, Move, Place, Scene, Slot }
 import ./board_text
 import ./history { Change, History }
 import ./layout { Layout, Row }
@@ -34,6 +34,39 @@ pub type App {
 }
   // The screen is never drawn from a layout that's out of date.
   claim @layout.lists(@history.board)
+  // As in History, only putting back a whole board with its own locks is left out.
+  claim every method except [undo, redo, load] {
+    rewrite.keeps_locks(old @history.board, @history.board)
+  }
+
+  // No change escapes undo, or goes unnoticed when it's time to save.
+  claim every method except [undo, redo] {
+    identical(@history, old @history) or @history.follows(old @history)
+  }
+
+  claim every method {
+    @history.revision > old @history.revision or identical(@history, old @history)
+  }
+
+// True if the strip has gone to that slot as one change, or a lock is in its way and nothing has.
+pub spec fn App.has_moved(self, earlier: App, strip: Id<Scene>, slot: Slot) -> Bool {
+  before = earlier.history.board
+  if before.is_blocked(strip, slot.place) { return identical(@history, earlier.history) }
+  before.puts_in_slot(strip, slot, @history.board) and @history.follows(earlier.history)
+}
+
+pub spec fn App.has_stepped(self, earlier: App, strip: Id<Scene>, direction: Direction) -> Bool {
+  match earlier.history.board.arrow_slot(strip, direction) {
+    some(slot) => @has_moved(earlier, strip, slot)
+    none => identical(@history, earlier.history)
+  }
+}
+
+pub spec fn App.has_sent(self, earlier: App, strip: Id<Scene>, to: Place) -> Bool {
+  before = earlier.history.board
+  if before.place_of(strip) == to { return identical(@history, earlier.history) }
+  @has_moved(earlier, strip, before.last_slot(strip, to))
+}
 
 pub fn App.new(take board: Board) -> App {
   listed = Layout.of(board)
@@ -100,6 +133,8 @@ pub fn App.pick_up(edit self) {
 pub fn App.browse(edit self) { @mode = :browsing }
 
 pub fn App.step(edit self, strip: Id<Scene>, direction: Direction) {
+  claim @has_stepped(old self, strip, direction)
+
   if @board().step(strip, direction) is some(move) {
     _ = @try_move(move)
   } else {
@@ -108,6 +143,8 @@ pub fn App.step(edit self, strip: Id<Scene>, direction: Direction) {
 }
 
 pub fn App.shelve(edit self) {
+  claim if (old self).selected() is :strip(strip) { @has_sent(old self, strip, :shelf) }
+
   :strip(strip) = @selected() else {
     @notice = :warning("Select a strip to shelve.")
     return
@@ -118,6 +155,8 @@ pub fn App.shelve(edit self) {
 
 // Makes a strip the last one in a place, and puts it down there.
 pub fn App.send(edit self, strip: Id<Scene>, to: Place) {
+  claim @has_sent(old self, strip, to)
+
   scene = "Scene {@board().scenes.at(strip).number}"
   if @board().place_of(strip) == to {
     @notice = :news("{scene} is already on {@board().name_of(to)}.")
@@ -131,10 +170,24 @@ pub fn App.send(edit self, strip: Id<Scene>, to: Place) {
 }
 
 fn App.try_move(edit self, move: Move) -> Bool {
+  claim every slot: Slot {
+    if (old @history.board).aims_at(move, move.strip, slot) {
+      @has_moved(old self, move.strip, slot)
+    }
+  }
+
   @history.move(move) catch locked {
     name = @board().name_of(:day(locked.day))
     @notice = :warning("{name} is locked: no strip moves into, out of or across it.")
     return false
+  }
+
+  prove every slot: Slot {
+    if (old @history.board).aims_at(move, move.strip, slot) {
+      (old @history.board).puts_in_slot(move.strip, slot, @history.board)
+    }
+  } by {
+    board.move_fills_slot(old @history.board, move, slot, @history.board)
   }
 
   @layout = Layout.of(@history.board)
@@ -202,6 +255,9 @@ pub fn App.load(edit self, take board: Board) {
 }
 
 pub fn App.undo(edit self) {
+  claim @history.now() == max((old @history).now() - 1, 0)
+  claim identical(@history.versions(), (old @history).versions())
+
   bookmark = @bookmark()
   change = @history.undo() else {
     @notice = :warning("There's nothing to undo.")
@@ -213,6 +269,9 @@ pub fn App.undo(edit self) {
 }
 
 pub fn App.redo(edit self) {
+  claim @history.now() == min((old @history).now() + 1, @history.versions().size - 1)
+  claim identical(@history.versions(), (old @history).versions())
+
   bookmark = @bookmark()
   change = @history.redo() else {
     @notice = :warning("There's nothing to redo.")

@@ -72,7 +72,7 @@ pub fn History.new(take board: Board) -> History {
 // Fails if a locked day is in the way.
 pub fn History.move(edit self, move: Move) {
   claim if fails { identical(self, old self) }
-  claim fails == (old @board).is_blocked(move)
+  claim fails == (old @board).is_blocked(move.strip, move.to)
   claim if succeeds {
     (old @board).move_leads_to(move, @board) and @follows(old self)
   }

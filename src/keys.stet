@@ -3,7 +3,7 @@ import idmap { Id }
 import extra/term_ui as ui
 import extra/tui { Event, Key }
 import ./app { App }
-import ./board { Place, Scene }
+import ./board { Direction, Place, Scene }
 import ./search { Search }
 
 const rows_per_jump = 10
@@ -18,9 +18,33 @@ pub fn help(app: App) -> Str {
   }
 }
 
+spec fn direction_of(key: Key) -> Direction? {
+  match key {
+    :up => :up
+    :down => :down
+    :left => :day_before
+    :right => :day_after
+    else => none
+  }
+}
+
 // Returns false for a key that's left to main, such as Ctrl-R, or to the event loop, such as
 // Ctrl-C.
 pub fn handle(edit app: App, event: Event) -> Bool {
+  // An arrow moves the strip that's held.
+  claim if event is :key(key, _)
+      and old app.mode is :holding(strip)
+      and direction_of(key) is some(direction) {
+    app.has_stepped(old app, strip, direction)
+  }
+
+  // Enter sends it to the chosen place.
+  claim if event is :key(:enter, _)
+      and old app.mode is :sending(strip, places)
+      and places.chosen() is some(place) {
+    app.has_sent(old app, strip, place)
+  }
+
   :key(key, mods) = event else return false
   app.notice = :nothing
   if mods is :ctrl and key is :char(letter) { return run_command(edit app, letter) }
@@ -83,6 +107,8 @@ fn while_finding(edit app: App, strips: Search<Id<Scene>>, key: Key) {
 }
 
 fn while_holding(edit app: App, strip: Id<Scene>, key: Key) {
+  claim if direction_of(key) is some(direction) { app.has_stepped(old app, strip, direction) }
+
   match key {
     :char(letter) => app.name_destination(strip, "{letter}")
     :up => app.step(strip, :up)
@@ -96,6 +122,12 @@ fn while_holding(edit app: App, strip: Id<Scene>, key: Key) {
 }
 
 fn while_sending(edit app: App, strip: Id<Scene>, places: Search<Place>, key: Key) {
+  claim if key is :enter and places.chosen() is some(place) {
+    app.has_sent(old app, strip, place)
+  } else {
+    identical(app.history, old app.history)
+  }
+
   match key {
     :char(letter) => app.name_destination(strip, "{places.typed}{letter}")
     :backspace => app.name_destination(strip, without_last_char(places.typed))

@@ -73,7 +73,7 @@ pub spec fn Board.move_leads_to(self, move: Move, after: Board) -> Bool {
     and @has_place(move.to)
     and move.at < @order.size
     and move.at <= others.size
-    and not @is_blocked(move)
+    and not @is_blocked(move.strip, move.to)
     and @has_same_contents(after)
     and identical(@days, after.days)
     and after.order == others[..move.at] + [move.strip] + others[move.at..]
@@ -82,10 +82,8 @@ pub spec fn Board.move_leads_to(self, move: Move, after: Board) -> Bool {
     }
 }
 
-pub spec fn Board.is_blocked(self, move: Move) -> Bool {
-  any day: Id<Day> {
-    @is_locked(day) and @is_on_route(day, @place_of(move.strip), move.to)
-  }
+pub spec fn Board.is_blocked(self, strip: Id<Scene>, to: Place) -> Bool {
+  any day: Id<Day> { @is_locked(day) and @is_on_route(day, @place_of(strip), to) }
 }
 
 // Makes a move unless a locked day is in its way, and returns the move that takes it back.
