@@ -5,3 +5,5 @@ limits src/main.stet
   may edit args, $TMPDIR, /tmp, /dev/tty
   may run anything
   only src/main may use user.any_editor
+  // Loading a board skips its locks, so it's only for the file.
+  only src/main may use src/app.App.load

@@ -219,6 +219,22 @@ pub fn App.text_to_edit(self) -> Text {
 
 // Makes what the user wrote in the editor the board, or else keeps it for them to mend.
 pub fn App.accept_edit(edit self, text: Str) {
+  // The text is never dropped: it's kept whole, or the board is what it says.
+  claim if @mode is :mending(draft) {
+    draft.text == text and identical(@history, old @history)
+  } else {
+    board_text.read(text) returns edited
+      and (identical(@history.board, edited)
+        or identical(@history, old @history)
+          and board_text.write(edited) == board_text.write(@history.board))
+  }
+
+  // Only a bad line or a lock refuses it.
+  claim if board_text.read(text) returns edited
+      and rewrite.keeps_locks(old @history.board, edited) {
+    @mode is :browsing
+  }
+
   edited = board_text.read(text) catch bad {
     line = text.lines()[bad.number - 1].trim()
     return @refuse_edit(text, "Line {bad.number}: {bad.problem.message}.\n\n{line}")
@@ -247,6 +263,8 @@ pub fn App.accept_edit(edit self, text: Str) {
 fn App.refuse_edit(edit self, text: Str, problem: Str) { @mode = :mending(Draft { text, problem }) }
 
 pub fn App.load(edit self, take board: Board) {
+  claim identical(@history.board, old board)
+
   bookmark = @bookmark()
   @history.load(board)
   @layout = Layout.of(@history.board)

@@ -45,6 +45,15 @@ pub fn handle(edit app: App, event: Event) -> Bool {
     app.has_sent(old app, strip, place)
   }
 
+  // No key changes the board while an edit waits to be mended, and only Ctrl-D discards that edit.
+  claim if old app.mode is :mending(draft) {
+    identical(app.history, old app.history)
+      and (event is :key(:char('d'), :ctrl) or app.mode is :mending(kept) and kept == draft)
+  }
+
+  // Nor does main get Ctrl-R then.
+  claim if old app.mode is :mending(_) and event is :key(:char('r'), :ctrl) { result }
+
   :key(key, mods) = event else return false
   app.notice = :nothing
   if mods is :ctrl and key is :char(letter) { return run_command(edit app, letter) }

@@ -36,6 +36,11 @@ fn State.has_unsaved_changes(self) -> Bool { @app.history.revision != @saved_rev
 
 // After a failure, the user is told and can go on working, and the save is tried again.
 fn State.save_changes(edit self, path: Path) {
+  claim not @has_unsaved_changes() or @app.save_problem is not none
+  claim if (old self).has_unsaved_changes() and not @has_unsaved_changes() {
+    BoardFile.save(board: old @app.history.board) returned _
+  }
+
   if not @has_unsaved_changes() { return }
   @file.save(path, @app.board()) catch e {
     @app.save_problem = "Not saved: {e}"
@@ -124,6 +129,14 @@ fn print_unsaved_work(app: App) -> Bool {
 }
 
 fn main() -> u8 {
+  // The only way to write the board's file is the one that looks for someone else's save.
+  claim never uses files except [
+    files.read,
+    BoardFile.save,
+    user.any_editor,
+    terminal.Screen.release_while,
+  ]
+
   options = cli.read<Options>("stripboard") catch e { return cli.report(e) }
   path = options.file.path()
   (file, board) = board_file.open(path) catch e {

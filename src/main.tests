@@ -5,6 +5,7 @@ import sockets { FakeSignals }
 import system { FakeDisk, FakeEnv, FakeLog, FakeStdin, FakeStdout }
 import tasks
 import unix { FakeProcess, FakeTerminal }
+import extra/tui
 import ./samples
 
 fn disk_with_board() -> FakeDisk {
@@ -104,4 +105,71 @@ test "someone else's save is kept, and can be loaded and then undone" {
   )
   expect exited_with == exit_code and saved_outline() == expected
   expect Stdout.out.contains("Not saved: someone else has changed the file")
+}
+
+const reload = "\x12"
+
+// Only the cells that change are drawn, so a message may not be in the output in one piece.
+fn screen_text() -> Text {
+  var pane = tui.Pane.new(80, 24, 0)
+  _ = pane.push(Stdout.out)
+  pane.frame(0).text()
+}
+
+test "Ctrl-R keeps the board if the file is no longer one, and leaves that file alone" {
+  run_as_written()
+  Stdin.after(2s, move_first_strip)
+  Stdin.after(3s, reload)
+  Stdin.after(5s, quit)
+  (exited_with, shown) = tasks.all(
+    () => main(),
+    () => {
+      _ = tasks.sleep(1s)
+      io.save("week.board", "shopping list")
+      _ = tasks.sleep(3s)
+      screen_text()
+    },
+  )
+  expect exited_with == 1 and Fs.files["week.board"] == "shopping list"
+  expect shown.contains("Can't load the file: line 1")
+  expect Stdout.out.contains(board_text.write(samples.board_of(after_move)))
+}
+
+test "a save that failed is tried again without another key" {
+  run_as_written()
+  room = Fs.free_bytes
+  Fs.free_bytes = 0
+  Stdin.after(1s, move_first_strip)
+  Stdin.after(9s, quit)
+  (exited_with, saved_meanwhile) = tasks.all(
+    () => main(),
+    () => {
+      _ = tasks.sleep(3s)
+      Fs.free_bytes = room
+      _ = tasks.sleep(3s)
+      saved_outline()
+    },
+  )
+  expect Stdout.out.contains("Not saved") and saved_meanwhile == after_move and exited_with == 0
+}
+
+test "every kind of change is saved, with its undo and its redo" {
+  run_as_written()
+  (keys, expected) = each(
+    ("\x0b", "Mon!: 1 2; Tue: 3; Shelf:"),
+    ("\x1b[3~", "Mon: 2; Tue: 3; Shelf: 1"),
+    ("\rtue\r", after_move),
+  )
+  Stdin.after(1s, keys)
+  Stdin.after(3s, "\x1a")
+  Stdin.after(5s, "\x19")
+  Stdin.after(7s, quit)
+  (_, saved) = tasks.all(
+    () => main(),
+    () => List.filled_by(3, _ => {
+      _ = tasks.sleep(2s)
+      saved_outline()
+    }),
+  )
+  expect saved == [expected, "Mon: 1 2; Tue: 3; Shelf:", expected]
 }
