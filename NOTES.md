@@ -4,6 +4,9 @@
 - **Should typed punctuation have to be in a day's name?** It does, since which days match was to
   stay as it is. So `day-2` doesn't offer "Day 2" at all, though that has just those words, and it
   does offer "Day 1 - 22 Mar".
+- **Should an edit be able to renumber a scene and take it across a locked day at once?** It can,
+  since a scene is known only by its number. That counts as removing one scene and adding another,
+  and the program names the one that was removed.
 
 ## What must always hold
 1. A day's page count is the exact sum of its strips' eighths.
@@ -23,7 +26,8 @@
 - The arrows never take a strip onto the shelf or off it. A strip that's sent, or moved with ← or →,
   goes last in its day. Each press of an arrow is one step to undo.
 - Undo reaches back to when the program was started. Locks, edits and loading the file are undone
-  like moves, in order.
+  like moves, in order. Undoing an edit or a load puts back the whole board, so the locks that it
+  brought don't stop that.
 - In a search for a strip, each word has to match within the scene's number, its set or one
   character's name. Case and accents are ignored, and an exact scene number comes first.
 - A day's whole name comes first whatever its case and accents. Of names that differ only in their

@@ -62,23 +62,55 @@ The file and the editor show the same text. That's where you add days, scenes, c
     25 | EXT. LIGHTHOUSE - NIGHT | | 1/8
 
 ## What's proved
+Each proof is about the calls that return, and assumes the claims of Stet's libraries. Only undo and
+redo are also proved not to panic, for the first 2^63 changes.
+
+**The board**
 - Every scene is listed exactly once, on one day or on the shelf.
 - Each day's total is the exact sum of its strips' eighths.
+- The rows and totals that the screen is drawn from match the board after every change, undo and
+  redo. Drawing them is only tested.
 - A length that's printed reads back as the same length.
+
+**Moves**
 - A move never takes a strip into, out of or across a locked day, and only such a lock refuses one.
   The shelf has no date, so a move to it or from it crosses no day.
 - A move puts the strip where it was sent, and leaves every other strip in its place and order. One
   that's refused changes nothing.
-- Undoing a move that was just made restores the order of every day, and of the shelf, exactly.
+- Unless a lock refuses, ↑ and ↓ take the held strip past one strip, or from the end of its day to
+  the near end of the next day that way. ← and → make it the last strip of the day before or after.
+  No arrow takes it off the calendar, onto the shelf or off the shelf.
+- Unless a lock refuses or the strip is already there, Enter makes it the last strip of the chosen
+  day. That the prompt shows that day, and that the held strip is the one at the cursor, are only
+  tested.
+
+**Edits**
+- An edit is accepted only if every locked day is still there, and no scene has gone into, out of or
+  across one, however many lines were changed. Any edit that reads as a board and keeps to that is
+  accepted. Days are matched by name and scenes by number, so a scene that's given a new number
+  counts as a new scene. Reading the text into a board is only tested.
+- No other change gets round a lock, apart from Ctrl-R, which takes the file with its own locks, and
+  undo and redo, which put back an earlier or later board with the locks that it had.
+- An edit that's refused is kept whole. No key changes the board then, and only Ctrl-D discards it.
+
+**Undo**
+- Each move, lock, edit and load is one step to undo. Any run of undo and redo gives exactly the
+  board that there was at that step: its days, locks, scenes and notes, and the order of every day
+  and of the shelf.
+- Undo is refused only at the first board, and redo only at the latest. No lock stops either. That
+  Ctrl-Z and Ctrl-Y ask for them is only tested.
+
+**Saving**
+- Every change, undo and redo makes a save due. Once that has been tried, either the save succeeded
+  or a warning is set. When it's tried, and what it writes, are only tested.
 
 ## What's only tested
-- That text from the editor can't get round a lock, and that a whole board survives being written
-  and read.
-- Longer runs of undo and redo, and which move each arrow asks for. Both are compared with a plain
-  model.
-- The order in which days are offered, which is also compared with a plain model.
-- That Enter sends a strip to the day that the prompt shows.
-- Searching, the keys and what's drawn, on boards of up to 20,000 scenes.
-- Saving, with a failing disk and with two programs that save at once.
+- That text is read as the board that it describes, and that a whole board survives being written
+  and read. An edit is taken to change nothing if its board would be written as the same text.
+- The order in which days are offered, which is compared with a plain model.
+- Searching, the other keys and what's drawn, on boards of up to 20,000 scenes. Each row and total
+  is read off the screen after runs of moves, locks, edits, loads, undo and redo.
+- Saving, with a failing disk and with two programs that save at once, and that unsaved work is
+  printed at the end.
 
 That a board's total isn't too large to count is checked whenever one is read.
