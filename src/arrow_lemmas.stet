@@ -17,8 +17,6 @@ proof fn lists_after_move(before: Board, move: Move, after: Board, place: Place)
     }
 
   filters_commute(before, before.order, place, move.strip)
-  prove before.others(move.strip) == above + below
-  filter_join(above, below, other => before.place_of(other) == place)
   filter_same(
     above,
     other => after.place_of(other) == place,
@@ -55,13 +53,8 @@ proof fn splits_at_strip(board: Board, strip: Id<Scene>, at: Int) {
   claim board.strips_in(place).find(strip) == above.size
 
   prove board.order == board.order[..at] + [strip] + board.order[at + 1..]
-  prove board.order.count_of(strip) == 1
   prove not board.order[..at].has(strip) and not board.order[at + 1..].has(strip)
-  others_keep_their_order(board.order, at, strip)
   filter_all(board.order[..at] + board.order[at + 1..], other => other != strip)
-  prove not above.has(strip)
-  prove board.strips_in(place) == above + [strip] + below
-  prove board.strips_in(place)[above.size] == strip
 }
 
 proof fn passes_strip_above(board: Board, strip: Id<Scene>, at: Int, above: Int) {
@@ -79,7 +72,6 @@ proof fn passes_strip_above(board: Board, strip: Id<Scene>, at: Int, above: Int)
   prove board.order[..at]
     == board.order[..above] + [board.order[above]] + board.order[above + 1..at]
   filter_none(board.order[above + 1..at], other => board.place_of(other) == place)
-  prove board.others(strip)[..above] == board.order[..above]
 }
 
 proof fn passes_strip_below(board: Board, strip: Id<Scene>, at: Int, offset: Int) {

@@ -82,7 +82,6 @@ pub fn Board.step(self, strip: Id<Scene>, direction: Direction) -> Move? {
       proof passes_strip_above(self, strip, at, above)
       Move { strip, to: place, at: above }
     } else {
-      proof filter_none(@order[..at], other => @place_of(other) == place)
       @move_to_end(strip, try @day_beside(place, -1))
     }
     :down => if @order[at + 1..].find_where(other => @place_of(other) == place) is some(offset) {
@@ -117,8 +116,4 @@ pub proof fn move_fills_slot(before: Board, move: Move, slot: Slot, after: Board
   }
 
   lists_after_move(before, move, after, move.to)
-  spec listed = before.others_in(move.to, move.strip)
-  prove slot.below <= listed.size
-  prove listed[..slot.below] == before.only_in(move.to, before.others(move.strip)[..move.at])
-  prove listed[slot.below..] == before.only_in(move.to, before.others(move.strip)[move.at..])
 }

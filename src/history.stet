@@ -78,7 +78,6 @@ pub fn History.move(edit self, move: Move) {
   }
 
   back = @board.move(move)
-  prove Change.move(back).leads(@board, old @board)
   @trail.record(:move(back), proof_only(old @board), proof_only(@board))
   count_change(edit @revision)
 }
@@ -127,7 +126,6 @@ pub fn History.undo(edit self) -> Change? {
   spec (to, from) = (@trail.versions[@trail.undos.size], @trail.versions[@trail.undos.size + 1])
   proof leads_between_same(change, from, to, @board, to)
   forward = apply(edit @board, change, proof_only(to))
-  proof leads_between_same(forward, @board, old @board, to, from)
   @trail.redos.push(forward)
   count_change(edit @revision)
   change
@@ -145,7 +143,6 @@ pub fn History.redo(edit self) -> Change? {
   spec (from, to) = (@trail.versions[@trail.undos.size], @trail.versions[@trail.undos.size + 1])
   proof leads_between_same(change, from, to, @board, to)
   back = apply(edit @board, change, proof_only(to))
-  proof leads_between_same(back, @board, old @board, to, from)
   @trail.undos.push(back)
   count_change(edit @revision)
   change

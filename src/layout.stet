@@ -41,8 +41,6 @@ pub fn Layout.of(board: Board) -> Layout {
 
       rows.push(:strip(strip))
     }
-
-    prove rows == earlier + rows_of(section)
   }
 
   Layout { sections, rows }

@@ -146,9 +146,7 @@ pub fn Board.move(edit self, move: Move) -> Move {
   _ = @order.remove(was_at)
   spec others = @order
   prove not others.has(move.strip)
-  proof filter_all(others, other => other != move.strip)
   prove others == (old @order).filter(other => other != move.strip)
-  prove old @order == others[..was_at] + [move.strip] + others[was_at..]
   @order.insert(move.at, move.strip)
   proof others_keep_their_order(@order, move.at, move.strip)
   prove @order[..move.at] + @order[move.at + 1..] == others
