@@ -62,8 +62,8 @@ The file and the editor show the same text. That's where you add days, scenes, c
     25 | EXT. LIGHTHOUSE - NIGHT | | 1/8
 
 ## What's proved
-Each proof is about the calls that return, and assumes the claims of Stet's libraries. Only undo and
-redo are also proved not to panic, for the first 2^63 changes.
+Each proof is about the calls that return, and assumes the claims of Stet's libraries. Undoing or
+redoing a change is also proved not to panic, for the first 2^63 changes, though showing it isn't.
 
 **The board**
 - Every scene is listed exactly once, on one day or on the shelf.
@@ -101,8 +101,8 @@ redo are also proved not to panic, for the first 2^63 changes.
   Ctrl-Z and Ctrl-Y ask for them is only tested.
 
 **Saving**
-- Every change, undo and redo makes a save due. Once that has been tried, either the save succeeded
-  or a warning is set. When it's tried, and what it writes, are only tested.
+- Every change, undo and redo raises the board's revision. A try at saving ends with that revision
+  saved, or with a warning set. When it's tried, and what it writes, are only tested.
 
 ## What's only tested
 - That text is read as the board that it describes, and that a whole board survives being written

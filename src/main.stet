@@ -36,8 +36,8 @@ fn State.has_unsaved_changes(self) -> Bool { @app.history.revision != @saved_rev
 
 // After a failure, the user is told and can go on working, and the save is tried again.
 fn State.save_changes(edit self, path: Path) {
-  claim not @has_unsaved_changes() or @app.save_problem is not none
-  claim if (old self).has_unsaved_changes() and not @has_unsaved_changes() {
+  claim @saved_revision == @app.history.revision or @app.save_problem is not none
+  claim if @saved_revision != old @saved_revision {
     BoardFile.save(board: old @app.history.board) returned _
   }
 
