@@ -173,3 +173,19 @@ test "every kind of change is saved, with its undo and its redo" {
   )
   expect saved == [expected, "Mon: 1 2; Tue: 3; Shelf:", expected]
 }
+
+fn is_on_disk(text: Str) -> Bool { Fs.files.any((_, contents) => contents.contains(text)) }
+
+test "a board that can't be saved outlives a terminal that's closed" {
+  run_as_written()
+  Stdin.after(2s, move_first_strip)
+  Signals.after(3s, :hup)
+  _ = tasks.all(
+    () => main(),
+    () => {
+      _ = tasks.sleep(1s)
+      io.save("week.board", samples.text_of("Mon: 3; Tue: 2 1"))
+    },
+  )
+  expect is_on_disk(board_text.write(samples.board_of(after_move)))
+}
