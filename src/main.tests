@@ -1,5 +1,5 @@
 // These tests run the real main on a fake terminal. Time is simulated, so waiting takes no time.
-import exec { FakeExec, FakeStreams, Scripts }
+import exec { FakeExec, FakeStreams, Script, Scripts }
 import io
 import sockets { FakeSignals }
 import system { FakeDisk, FakeEnv, FakeLog, FakeStdin, FakeStdout }
@@ -188,4 +188,64 @@ test "a board that can't be saved outlives a terminal that's closed" {
     },
   )
   expect is_on_disk(board_text.write(samples.board_of(after_move)))
+}
+
+type Exit = key(Text) | signal(unix.SignalKind) | end_of_input
+
+fn end_after(time: Duration, exit: Exit) {
+  match exit {
+    :key(key) => Stdin.after(time, key)
+    :signal(signal) => Signals.after(time, signal)
+    :end_of_input => {
+      Stdin.stays_open = false
+      Stdin.after(time, " ")
+    }
+  }
+}
+
+// The fake editor only waits, so this types for its user.
+fn save_in_editor(text: Str) {
+  draft = Fs.files.keys().first_where(name => name.ends_with("draft.board"))
+  Fs.files[draft else panic("the editor isn't open")] = copy text.bytes
+}
+
+type Obstacle = nothing | another_save | read_only_file
+
+test "however the program ends, every move and every edit is left in a file"
+    with Exec, Scripts = FakeExec.new(), Net = FakeStreams.new(), Process = FakeProcess.new() {
+  run_as_written()
+  obstacle = each(Obstacle.all)
+  edit_text = each("day Mon\n# Check the tide\n", "day Mon\nCheck the tide\n")
+  exit = each(
+    Exit.key(quit),
+    :key("\x03"),
+    :signal(:hup),
+    :signal(:term),
+    :signal(:int),
+    :signal(:quit),
+    :end_of_input,
+  )
+  Env.vars["VISUAL"] = "editor"
+  Exec.register("sh", Script { steps: [:sleep(2s)] })
+  Stdin.after(2s, move_first_strip)
+  Stdin.after(3s, "\x05")
+  end_after(7s, exit)
+  _ = tasks.all(
+    () => main(),
+    () => {
+      _ = tasks.sleep(1s)
+      match obstacle {
+        :nothing => {}
+        :another_save => io.save("week.board", samples.text_of("Mon: 3; Tue: 2 1"))
+        :read_only_file => Fs.denied.push("week.board")
+      }
+
+      _ = tasks.sleep(3s)
+      save_in_editor(edit_text)
+    },
+  )
+
+  // An edit that was accepted has taken the place of the move.
+  expect is_on_disk(edit_text)
+  expect edit_text.contains("#") or is_on_disk(board_text.write(samples.board_of(after_move)))
 }
