@@ -45,5 +45,5 @@
   or by Ctrl-R. It's never overwritten before it has been loaded.
 - A save lays the file out afresh. Lines that begin with `;;` are dropped, and notes among the `cast`
   lines move to the top. Those notes on the whole board are shown only in the editor.
-- If a board can't be saved, or an edit is still refused, quitting prints its text and exits with 1.
-  A file that isn't a board also exits with 1, and Ctrl-C saves and exits with 130.
+- Quitting with a board that can't be saved, or an edit that's still refused, exits with 1. A file
+  that isn't a board also exits with 1, and Ctrl-C saves and exits with 130.

@@ -61,6 +61,11 @@ The file and the editor show the same text. That's where you add days, scenes, c
     shelf
     25 | EXT. LIGHTHOUSE - NIGHT | | 1/8
 
+## Work that couldn't be saved
+If the program ends with a board that it can't save, or an edit that's still refused, it prints that
+text. It also keeps a copy in a file named `stripboard-….board`, in $TMPDIR or else /tmp. Look there
+if your terminal was closed, and do so before a restart, which may empty that folder.
+
 ## What's proved
 Each proof is about the calls that return, and assumes the claims of Stet's libraries. Undoing or
 redoing a change is also proved not to panic, for the first 2^63 changes, though showing it isn't.
@@ -111,6 +116,6 @@ redoing a change is also proved not to panic, for the first 2^63 changes, though
 - Searching, the other keys and what's drawn, on boards of up to 20,000 scenes. Each row and total
   is read off the screen after runs of moves, locks, edits, loads, undo and redo.
 - Saving, with a failing disk and with two programs that save at once, and that unsaved work is
-  printed at the end.
+  printed and copied at the end.
 
 That a board's total isn't too large to count is checked whenever one is read.

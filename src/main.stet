@@ -6,6 +6,7 @@ import io
 import screen_io { ScreenIo }
 import terminal
 import user
+import uuid
 import extra/term_ui as ui
 import ./app { App }
 import ./board_file { BoardFile }
@@ -113,19 +114,41 @@ fn run_on_screen(edit state: State, path: Path) -> ui.Ending {
   ending
 }
 
-// Returns true if there was any.
-fn print_unsaved_work(app: App) -> Bool {
+// Text that the board's file doesn't have, and why not.
+data Unsaved { text: Text, reason: Text }
+
+fn unsaved_work(app: App) -> List<Unsaved> {
+  var work = List<Unsaved>()
   if app.save_problem is some(problem) {
-    Console.print(board_text.write(app.board()))
-    io.print_error("stripboard: {problem}. Your board is printed above.")
+    work.push(Unsaved { text: board_text.write(app.board()), reason: problem })
   }
 
   if app.mode is :mending(draft) {
-    Console.print(draft.text)
-    io.print_error("stripboard: your last edit wasn't accepted. Its text is printed above.")
+    work.push(Unsaved { text: draft.text, reason: "your last edit wasn't accepted" })
   }
 
-  app.save_problem is not none or app.mode is :mending(_)
+  work
+}
+
+// Saves the text in a new file, and returns a sentence that says where, or why it couldn't.
+fn keep_copy(text: Str) -> Text {
+  path: Path = "{io.temp_folder()}/stripboard-{uuid.v4(Random.bytes(16))}.board"
+  io.save_new_private(path, text) catch e { return "No copy could be kept: {e}" }
+  "A copy is in {path.display()}"
+}
+
+// Returns true if there was any.
+fn rescue_unsaved_work(app: App) -> Bool {
+  work = unsaved_work(app)
+
+  // The terminal may have been closed, so nothing is printed until all the copies are made.
+  copies = work.map(unsaved => keep_copy(unsaved.text))
+  for at, unsaved in work {
+    Console.print(unsaved.text)
+    io.print_error("stripboard: {unsaved.reason}. The text is printed above. {copies[at]}")
+  }
+
+  not work.is_empty()
 }
 
 fn main() -> u8 {
@@ -133,6 +156,7 @@ fn main() -> u8 {
   claim never uses files except [
     files.read,
     BoardFile.save,
+    io.save_new_private,  // It never replaces a file.
     user.any_editor,
     terminal.Screen.release_while,
   ]
@@ -154,5 +178,5 @@ fn main() -> u8 {
   // The user's work is kept however the screen ended.
   state.save_changes(path)
   for message in state.editor_failures { io.print_error("stripboard: {message}") }
-  if print_unsaved_work(state.app) { 1 } else { exit_code }
+  if rescue_unsaved_work(state.app) { 1 } else { exit_code }
 }

@@ -4,7 +4,7 @@ import io
 import sockets { FakeSignals }
 import system { FakeDisk, FakeEnv, FakeLog, FakeStdin, FakeStdout }
 import tasks
-import unix { FakeProcess, FakeTerminal }
+import unix { FakeProcess, FakeStderr, FakeTerminal }
 import extra/tui
 import ./samples
 
@@ -18,6 +18,7 @@ with Env = FakeEnv { vars: Map(), arguments: ["week.board"] },
   Fs, Disk, FileInfo, FileControl = disk_with_board(),
   Log = FakeLog.new(),
   Signals = FakeSignals.new(),
+  Stderr = FakeStderr {},
   Stdin = FakeStdin { input: [], stays_open: true },
   Stdout, Console = FakeStdout.new(),
   Terminal = FakeTerminal.new()
@@ -73,6 +74,7 @@ test "a board that can't be saved is printed at the end" {
   Stdin.after(2s, quit)
   expect main() == 1 and Stdout.out.contains("Not saved")
   expect Stdout.out.contains(board_text.write(samples.board_of(after_move)))
+  expect Stderr.bytes.contains("No copy could be kept")
 }
 
 test "it says so if there's no editor"
@@ -86,7 +88,8 @@ test "it says so if there's no editor"
 test "an edit that's still waiting to be mended is printed at the end" {
   var app = App.new(samples.board_of("Mon: 1"))
   app.accept_edit("an hour of notes")
-  expect print_unsaved_work(app) and Stdout.out.contains("an hour of notes")
+  expect rescue_unsaved_work(app) and Stdout.out.contains("an hour of notes")
+  expect Stderr.bytes.contains("A copy is in /tmp/stripboard-")
 }
 
 test "someone else's save is kept, and can be loaded and then undone" {
