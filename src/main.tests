@@ -138,6 +138,22 @@ test "Ctrl-R keeps the board if the file is no longer one, and leaves that file 
   expect Stdout.out.contains(board_text.write(samples.board_of(after_move)))
 }
 
+test "Ctrl-R keeps the board if the file has gone" {
+  run_as_written()
+  Stdin.after(2s, reload)
+  Stdin.after(4s, quit)
+  (_, shown) = tasks.all(
+    () => main(),
+    () => {
+      _ = tasks.sleep(1s)
+      io.remove("week.board")
+      _ = tasks.sleep(2s)
+      screen_text()
+    },
+  )
+  expect shown.contains("Mon: 2 strips") and shown.contains("Can't load the file")
+}
+
 test "a save that failed is tried again without another key" {
   run_as_written()
   room = Fs.free_bytes
