@@ -52,6 +52,9 @@ fn State.save_changes(edit self, path: Path) {
 }
 
 fn State.reload(edit self, path: Path) {
+  // The user's board only gives way to one that was really read.
+  claim before App.load(_, _) { io.read_text returned _ }
+
   (file, board) = board_file.open(path) catch e {
     @app.notice = :warning("Can't load the file: {e}")
     return
