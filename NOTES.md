@@ -42,7 +42,8 @@
 - Deleting a strip's line in the editor removes the scene, and the program names what was removed.
 - An edit that's refused is kept, and the board can't change until it's mended or discarded.
 - A file that was changed outside the program is taken as it is, with its own locks, at the start
-  or by Ctrl-R. It's never overwritten before it has been loaded.
+  or by Ctrl-R. It's never overwritten before it has been loaded. If it has gone, Ctrl-R says so
+  and keeps the board, and the next change makes the file again.
 - A save lays the file out afresh. Lines that begin with `;;` are dropped, and notes among the `cast`
   lines move to the top. Those notes on the whole board are shown only in the editor.
 - Quitting with a board that can't be saved, or an edit that's still refused, exits with 1. A file

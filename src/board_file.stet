@@ -16,9 +16,15 @@ pub type BoardFile {
   last_sent: Frozen<Text>,
 }
 
+pub fn open(path: Path) -> (BoardFile, Board) { from_text(io.read_text(path)) }
+
 // A file that doesn't exist yet holds an empty board.
-pub fn open(path: Path) -> (BoardFile, Board) {
-  text = Frozen.of(io.read_text(path) catch io.Error { reason: :missing, .. } { "" })
+pub fn open_or_start(path: Path) -> (BoardFile, Board) {
+  from_text(io.read_text(path) catch io.Error { reason: :missing, .. } { "" })
+}
+
+fn from_text(take contents: Text) -> (BoardFile, Board) {
+  text = Frozen.of(contents)
   (BoardFile { last_seen: text, last_sent: text }, board_text.read(text.value))
 }
 

@@ -18,7 +18,7 @@ with Fs, Disk, FileInfo, FileControl = disk_with_board()
 fn saved_outline() -> Text { outline_of(open("week.board").1) }
 
 test "a missing file is an empty board, and is made by the first save" {
-  var (file, board) = open("new.board")
+  var (file, board) = open_or_start("new.board")
   expect outline_of(board) == "Shelf:" and not Fs.files.has("new.board")
   file.save("new.board", board_of(first))
   expect outline_of(open("new.board").1) == first

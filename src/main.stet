@@ -166,7 +166,7 @@ fn main() -> u8 {
 
   options = cli.read<Options>("stripboard") catch e { return cli.report(e) }
   path = options.file.path()
-  (file, board) = board_file.open(path) catch e {
+  (file, board) = board_file.open_or_start(path) catch e {
     return io.report(1, "stripboard: can't read the board: {e}")
   }
 

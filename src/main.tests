@@ -67,6 +67,20 @@ test "a file that isn't a board is refused, and left alone" {
   expect Fs.files["week.board"] == "day Mon\nshopping list"
 }
 
+test "a file that doesn't exist starts as an empty board" {
+  run_as_written()
+  io.remove("week.board")
+  Stdin.after(2s, quit)
+  (exited_with, shown) = tasks.all(
+    () => main(),
+    () => {
+      _ = tasks.sleep(1s)
+      screen_text()
+    },
+  )
+  expect exited_with == 0 and shown.contains("Press ^E to write in days and scenes.")
+}
+
 test "a board that can't be saved is printed at the end" {
   run_as_written()
   Fs.free_bytes = 0
