@@ -425,3 +425,10 @@ test "Page Down, Page Up and Home move the cursor further" {
   expect screen.press("\x1b[5~").contains("› 11 ")
   expect screen.press("\x1b[H").contains("› ━━ Mon")
 }
+
+test "after the file is loaded twice, one undo puts the user's own board back" {
+  var screen = week_screen()
+  for _ in 0..2 { screen.app.load(board_of("Mon: 1")) }
+  _ = screen.press(undo)
+  expect screen.outline() == week_outline
+}
