@@ -432,3 +432,13 @@ test "after the file is loaded twice, one undo puts the user's own board back" {
   _ = screen.press(undo)
   expect screen.outline() == week_outline
 }
+
+test "nothing is a step to undo unless it changes the board" (deeds: Deeds) {
+  var screen = Screen.new(board_of(Version.first.outline))
+  for deed in deeds {
+    (revision, text) = (screen.app.history.revision, screen.app.text_to_edit())
+    screen.perform(deed)
+    _ = screen.press(if screen.app.mode is :mending(_) { "\x04" } else { escape })
+    expect (screen.app.history.revision == revision) == (screen.app.text_to_edit() == text)
+  }
+}
