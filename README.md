@@ -99,9 +99,9 @@ redoing a change is also proved not to panic, for the first 2^63 changes, though
 - An edit that's refused is kept whole. No key changes the board then, and only Ctrl-D discards it.
 
 **Undo**
-- Each move, lock, edit and load is one step to undo. Any run of undo and redo gives exactly the
-  board that there was at that step: its days, locks, scenes and notes, and the order of every day
-  and of the shelf.
+- Each move, lock, edit and load that changes the board is one step to undo. Any run of undo and
+  redo gives exactly the board that there was at that step: its days, locks, scenes and notes, and
+  the order of every day and of the shelf.
 - Undo is refused only at the first board, and redo only at the latest. No lock stops either. That
   Ctrl-Z and Ctrl-Y ask for them is only tested.
 
@@ -111,7 +111,8 @@ redoing a change is also proved not to panic, for the first 2^63 changes, though
 
 ## What's only tested
 - That text is read as the board that it describes, and that a whole board survives being written
-  and read. An edit is taken to change nothing if its board would be written as the same text.
+  and read. An edit or a load is taken to change nothing if its board would be written as the same
+  text.
 - The order in which days are offered, which is compared with a plain model.
 - Searching, the other keys and what's drawn, on boards of up to 20,000 scenes. Each row and total
   is read off the screen after runs of moves, locks, edits, loads, undo and redo.

@@ -263,7 +263,17 @@ pub fn App.accept_edit(edit self, text: Str) {
 fn App.refuse_edit(edit self, text: Str, problem: Str) { @mode = :mending(Draft { text, problem }) }
 
 pub fn App.load(edit self, take board: Board) {
-  claim identical(@history.board, old board)
+  claim if board_text.write(old board) == board_text.write(old @history.board) {
+    identical(@history, old @history)
+  } else {
+    identical(@history.board, old board)
+  }
+
+  if board_text.write(board) == board_text.write(@board()) {
+    @browse()
+    @notice = :news("The file has the same board, so nothing was changed.")
+    return
+  }
 
   bookmark = @bookmark()
   @history.load(board)
