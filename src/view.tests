@@ -442,3 +442,9 @@ test "nothing is a step to undo unless it changes the board" (deeds: Deeds) {
     expect (screen.app.history.revision == revision) == (screen.app.text_to_edit() == text)
   }
 }
+
+test "a strip with a long set still shows that it has notes" {
+  board = board_text.read("day Mon\n7 | INT. LIGHTHOUSE LAMP ROOM - NIGHT | 2 | 1\n# Needs rain")
+  var screen = Screen.new(board)
+  expect screen.press("").contains("… *")
+}
