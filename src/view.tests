@@ -448,3 +448,20 @@ test "a strip with a long set still shows that it has notes" {
   var screen = Screen.new(board)
   expect screen.press("").contains("… *")
 }
+
+type Columns = Int where 40 <= it <= 120
+type SetLetters = Int where 0 <= it <= 100
+
+test "a row's marks and page count are shown, however long its text is" (
+  columns: Columns,
+  letters: SetLetters,
+  has_notes: Bool,
+) {
+  long = each("x", "東").repeat(letters)
+  note = if has_notes { "# Needs rain" } else { "" }
+  board = board_text.read("locked day Mon {long}\n7 | {long} | 1, 2, 3, 4, 5 | 12 3/8\n{note}")
+  var screen = Screen.new(board, (columns, 24))
+  rows = screen.press("").lines().map(line => "{line.cut_text("│").0.trim_end()}")
+  expect rows[0].ends_with("LOCKED  12 3/8 pg") and rows[1].ends_with("12 3/8")
+  expect rows[1].contains("*") == has_notes
+}
