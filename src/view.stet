@@ -84,8 +84,9 @@ fn draw_rows(edit frame: Frame, app: App, visible: (Size, Size)) {
   }
 }
 
-// A row of the screen. If it's too narrow, `left` is cut, so that a page count never is.
-type Line { mark: Text = " ", left: Text, right: Text, style: Style }
+// A row of the screen. If it's too narrow, `left` is cut, so that neither the `suffix` that follows
+// it nor a page count is.
+type Line { mark: Text = " ", left: Text, suffix: Text = "", right: Text, style: Style }
 
 fn Line.selected(self, mark: Str) -> Line {
   Line { ..self, mark, style: Style { reverse: true, bold: true } }
@@ -93,11 +94,13 @@ fn Line.selected(self, mark: Str) -> Line {
 
 fn draw_line(edit frame: Frame, row: Int, line: Line) {
   room = max(frame.columns - tui.display_width(line.right) - 4, 0)
-  frame.put(0, row, "{line.mark} {fitted(line.left, room)} {line.right} ", line.style)
+  left = fitted(line.left, room, line.suffix)
+  frame.put(0, row, "{line.mark} {left} {line.right} ", line.style)
 }
 
-fn fitted(text: Str, columns: Size) -> Text {
-  cut = tui.truncate(text.replace("\t", " "), columns)
+fn fitted(text: Str, columns: Size, suffix: Str = "") -> Text {
+  room = max(columns - tui.display_width(suffix), 0)
+  cut = tui.truncate(text.replace("\t", " "), room) + suffix
   cut + " ".repeat(max(columns - tui.display_width(cut), 0))
 }
 
@@ -118,13 +121,13 @@ fn banner_line(board: Board, section: Section) -> Line {
 fn strip_line(app: App, strip: Id<Scene>, columns: Size) -> Line {
   scene = app.board().scenes.at(strip)
   number = scene.number.pad_end(number_columns)
-  has_notes = if scene.notes.is_empty() { "" } else { " *" }
   cast = fitted(scene.cast_text(","), min(columns / 6, max_cast_columns))
   is_match = app.mode is :finding(strips) and strips.matches.has(strip)
   paper = Style { color: :numbered(16), background: :numbered(strip_color(scene.set)) }
   Line {
     mark: if is_match { "•" } else { " " },
-    left: "{number} {scene.set}{has_notes}",
+    left: "{number} {scene.set}",
+    suffix: if scene.notes.is_empty() { "" } else { " *" },
     right: "{cast} {pages.text(scene.length).pad_start(length_columns)}",
     style: if app.mode is :finding(_) and not is_match { muted } else { paper },
   }
