@@ -465,3 +465,7 @@ test "a row's marks and page count are shown, however long its text is" (
   expect rows[0].ends_with("LOCKED  12 3/8 pg") and rows[1].ends_with("12 3/8")
   expect rows[1].contains("*") == has_notes
 }
+
+test "a night club by day has a day strip" {
+  expect strip_color("INT. NIGHT CLUB - DAY") == strip_color("INT. KITCHEN - DAY")
+}
