@@ -469,3 +469,18 @@ test "a row's marks and page count are shown, however long its text is" (
 test "a night club by day has a day strip" {
   expect strip_color("INT. NIGHT CLUB - DAY") == strip_color("INT. KITCHEN - DAY")
 }
+
+test "a strip's color follows its time of day, whatever the place is called" {
+  (side, time, color) =
+    each(("INT.", "DAY", 255), ("EXT.", "DAY", 229), ("INT.", "NIGHT", 153), ("EXT.", "NIGHT", 151))
+  place = each("PIER", "NIGHT CLUB", "DAY ROOM", "ALL-NIGHT DINER", "HOTEL - NIGHT DESK")
+  gap = each(" - ", "-", " – ", ". ")
+  remark = each("", ".", " (LATER)", " - DAY 3")
+  set = "{side} {place}{gap}{time}{remark}"
+  expect strip_color(set) == color and strip_color(set.lower_ascii()) == color
+}
+
+test "a time of day needn't stand alone" {
+  set = each("INT. HALL NIGHT", "INT. HALL - LATE NIGHT", "INT. HALL - NIGHT 2")
+  expect strip_color(set) == strip_color("INT. HALL - NIGHT")
+}
