@@ -33,6 +33,9 @@
 - A day's whole name comes first whatever its case and accents. Of names that differ only in their
   accents, the one that's spelled as typed comes first, and the rest go in calendar order.
 - If what's typed for a day has no letters or digits, it has no words to be found together.
+- A strip is outside if its set begins with EXT. Its time is the last DAY or NIGHT that stands alone
+  between punctuation, as in "INT. NIGHT CLUB - DAY". With neither, it's at night if the set has
+  that word.
 - Lengths are written in eighths and never reduced. 1/2 and 11/8 are refused, and 0 is allowed.
 - No two scenes share a number and no two days a name, whatever their case, and no day is named
   Shelf. A cast number needs no `cast` line. Strips above the first day are on the shelf.

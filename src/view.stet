@@ -1,6 +1,7 @@
 // What the screen shows: the days' strips with the shelf below them, a list of the days' totals at
 // the side, and a few lines about the selected row.
 import idmap { Id }
+import unicode
 import extra/term_ui as ui
 import extra/tui { Frame, Style }
 import ./app { App }
@@ -135,7 +136,16 @@ fn strip_line(app: App, strip: Id<Scene>, columns: Size) -> Line {
 
 fn strip_color(set: Str) -> u8 {
   heading = set.upper_ascii()
-  customary_color(heading.starts_with("EXT"), heading.words().has("NIGHT"))
+  customary_color(heading.starts_with("EXT"), is_at_night(heading))
+}
+
+// A place's name may have either word, so one that stands alone between punctuation counts first.
+fn is_at_night(heading: Str) -> Bool {
+  parts = unicode.split_where(heading, unicode.is_punctuation_or_symbol).map(part => part.trim())
+  match parts.last_where(part => part == "DAY" or part == "NIGHT") {
+    some(time) => time == "NIGHT"
+    none => heading.words().has("NIGHT")
+  }
 }
 
 table customary_color(is_exterior: Bool, is_night: Bool) -> u8 {
