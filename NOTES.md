@@ -1,12 +1,24 @@
 # Notes
 
 ## Open questions
+- **Should undoing a load ask first?** It doesn't. Ctrl-Z, pressed back past a Ctrl-R, saves your
+  old board over what the other person saved, and says only that the whole board was replaced.
+  Ctrl-Y brings theirs back, but not after another change or once you've quit.
+- **Should a character have notes?** None does, so "# Not free on Tuesdays" below `cast 1 Mara` is
+  moved to the top of the file, and no longer says who it's about. It could stay below that line.
+- **Should a `;;` line of the user's own be refused?** It's dropped without a word, like the
+  program's own, though the top of the file makes it look like a way to write a note.
 - **Should typed punctuation have to be in a day's name?** It does, since which days match was to
   stay as it is. So `day-2` doesn't offer "Day 2" at all, though that has just those words, and it
   does offer "Day 1 - 22 Mar".
 - **Should an edit be able to renumber a scene and take it across a locked day at once?** It can,
   since a scene is known only by its number. That counts as removing one scene and adding another,
   and the program names the one that was removed.
+- **Should an edit be able to swap the names of two days on either side of a locked one?** It can,
+  since the calendar is the order of the headings. Mon's scenes are then on a day named Wed, though
+  still above locked Tue, and there's no warning.
+- **Should a search take other spellings of a letter?** It doesn't, so `o'brien` doesn't find
+  O’Brien with a curly apostrophe, `straße` doesn't find STRASSE, and `coeur` doesn't find Cœur.
 
 ## What must always hold
 1. A day's page count is the exact sum of its strips' eighths.
@@ -30,6 +42,7 @@
   brought don't stop that.
 - In a search for a strip, each word has to match within the scene's number, its set or one
   character's name. Case and accents are ignored, and an exact scene number comes first.
+- Text that's pasted into the board's screen is ignored.
 - A day's whole name comes first whatever its case and accents. Of names that differ only in their
   accents, the one that's spelled as typed comes first, and the rest go in calendar order.
 - If what's typed for a day has no letters or digits, it has no words to be found together.

@@ -25,9 +25,11 @@ press Ctrl-E.
 | Ctrl-R | Load the file again, after someone else has saved it | The same |
 | Ctrl-Q | Quit | The same |
 
-Page Up, Page Down, Home and End move the cursor further. Strips have their customary colors: white
-for inside by day, yellow for outside by day, blue for inside at night and green for outside at
-night. A `*` marks one that has notes.
+Page Up, Page Down, Home and End move the cursor further. Those keys, ← → and Delete do nothing
+while you're typing a search or a day's name, so press Esc first.
+
+Strips have their customary colors: white for inside by day, yellow for outside by day, blue for
+inside at night and green for outside at night. A `*` marks one that has notes.
 
 ## Naming a day
 A day, or the shelf, matches if its name has the letters of each word that you type, in order. The
@@ -93,7 +95,8 @@ redoing a change is also proved not to panic, for the first 2^63 changes, though
 - An edit is accepted only if every locked day is still there, and no scene has gone into, out of or
   across one, however many lines were changed. Any edit that reads as a board and keeps to that is
   accepted. Days are matched by name and scenes by number, so a scene that's given a new number
-  counts as a new scene. Reading the text into a board is only tested.
+  counts as a new scene. "Across" goes by the order of the headings, and not by the dates in their
+  names. Reading the text into a board is only tested.
 - No other change gets round a lock, apart from Ctrl-R, which takes the file with its own locks, and
   undo and redo, which put back an earlier or later board with the locks that it had.
 - An edit that's refused is kept whole. No key changes the board then, and only Ctrl-D discards it.
@@ -108,6 +111,7 @@ redoing a change is also proved not to panic, for the first 2^63 changes, though
 **Saving**
 - Every change, undo and redo raises the board's revision. A try at saving ends with that revision
   saved, or with a warning set. When it's tried, and what it writes, are only tested.
+- Ctrl-R loads no board in place of yours if the file is missing or can't be opened.
 
 ## What's only tested
 - That text is read as the board that it describes, and that a whole board survives being written
