@@ -50,3 +50,20 @@ pub fn place_named(board: Board, name: Str) -> Place {
     :day(board.find_day(name) else panic("there's no such day"))
   }
 }
+
+// A board with cast, a note and names that were pasted from a script.
+pub const second_draft = """
+  # Second draft
+  cast 1 Mara
+  cast 2 O’Brien
+  day Mon
+  1 | INT. MARA’S KITCHEN - DAY | 1 | 1
+  2 | EXT. PIER - DAY | 2 | 2/8
+  locked day Tue
+  3 | INT. BAR - NIGHT | 1 | 2
+  day Wed
+  4 | EXT. CLIFF - DAY | 1 | 3/8
+  day New Year’s Eve
+  shelf
+
+  """

@@ -1,0 +1,94 @@
+// These tests work in the real main, a key at a time, while someone else changes its file.
+import tasks
+import extra/tui
+import server/scenarios { HostProcess, read_file, start_command, write_file }
+import ./board_text
+import ./main
+import ./samples
+
+const quit = "\x11"
+const reload = "\x12"
+const undo = "\x1a"
+const redo = "\x19"
+const delete = "\x1b[3~"
+const question = "Undoing this saves your old board over the one that was loaded. Go on? (y/n)"
+const with_scene_9 = "Mon: 1 2; Tue!: 3; Wed: 4; New Year’s Eve:; Shelf: 9"
+
+fn start_on_second_draft() -> HostProcess {
+  write_file("week.board", samples.second_draft)
+  program = start_command("week.board", has_terminal: true)
+  _ = tasks.sleep(1s)
+  program
+}
+
+// Returns the screen once any save has been made.
+fn press(program: HostProcess, keys: Str) -> Text {
+  program.type_text(keys)
+  _ = tasks.sleep(1s)
+  var pane = tui.Pane.new(80, 24, 0)
+  _ = pane.push(program.terminal_output().bytes)
+  pane.frame(0).text()
+}
+
+fn shelve(program: HostProcess, number: Str) {
+  _ = press(program, "{number}\x1b")
+  _ = press(program, delete)
+}
+
+fn file_text() -> Text { read_file("week.board") else panic("the file has gone") }
+
+fn file_outline() -> Text { samples.outline_of(board_text.read(file_text())) }
+
+fn someone_adds_scene_9() {
+  write_file("week.board", file_text() + "9 | EXT. BOAT - DAY | 1 | 1\n")
+}
+
+test "Ctrl-Z that's pressed too often stops at a load, and n leaves redo as it was" with scenarios {
+  scenarios.run(main.main, autostart: false, () => {
+    program = start_on_second_draft()
+    someone_adds_scene_9()
+    _ = press(program, reload)
+    shelve(program, "4")
+    shown = press(program, undo.repeat(5))
+    expect file_outline() == with_scene_9
+    expect shown.contains(question) and shown.contains("Wed: 1 strip, 3/8 pg · Scene 4")
+
+    expect press(program, "n" + redo).contains("Redone. Scene 4 is on Shelf.")
+    program.type_text(quit)
+    expect program.wait_for_exit(1s) == 0
+    expect file_outline() == "Mon: 1 2; Tue!: 3; Wed:; New Year’s Eve:; Shelf: 9 4"
+  })
+}
+
+test "y undoes a load, which asks again after a redo" with scenarios {
+  mine = "Mon: 1; Tue!: 3; Wed: 4; New Year’s Eve:; Shelf: 2"
+  scenarios.run(main.main, autostart: false, () => {
+    program = start_on_second_draft()
+    shelve(program, "2")
+    someone_adds_scene_9()
+    expect press(program, reload + undo).contains(question)
+    expect not press(program, "y").contains("BOAT") and file_outline() == mine
+
+    shown = press(program, redo)
+    expect shown.contains("BOAT") and not shown.contains(question) and file_outline() == "{mine} 9"
+    expect press(program, undo).contains(question)
+    expect press(program, "y" + undo).contains("Undone. Scene 2 is on Mon.")
+    expect file_outline() == "Mon: 1 2; Tue!: 3; Wed: 4; New Year’s Eve:; Shelf:"
+  })
+}
+
+test "other keys don't answer the question, and quitting keeps the loaded board" with scenarios {
+  (last_key, exit_code) = each((quit, 0), ("\x03", 130))
+  scenarios.run(main.main, autostart: false, () => {
+    program = start_on_second_draft()
+    someone_adds_scene_9()
+    asked = press(program, reload + undo)
+    expect asked.contains(question) and asked.contains("BOAT")
+    for key in ["\r", delete, "4", "\x0b", "\x05", reload, redo, undo] {
+      expect press(program, key) == asked
+    }
+
+    program.type_text(last_key)
+    expect program.wait_for_exit(1s) == exit_code and file_outline() == with_scene_9
+  })
+}
