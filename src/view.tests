@@ -484,3 +484,79 @@ test "a time of day needn't stand alone" {
   set = each("INT. HALL NIGHT", "INT. HALL - LATE NIGHT", "INT. HALL - NIGHT 2")
   expect strip_color(set) == strip_color("INT. HALL - NIGHT")
 }
+
+const question = "Undoing this saves your old board over the one that was loaded. Go on? (y/n)"
+
+const other_keys: List<Text> = [
+  "Y",
+  "N",
+  "4",
+  " ",
+  "\x1b[200~y\x1b[201~",
+  "\x04",
+  "\t",
+  enter,
+  down,
+  right,
+  delete,
+  lock,
+]
+
+type Stroke = undo | redo | yes | no | escape | other(u8) | rewrite(Version) | load(Version)
+type Strokes = List<Stroke> where it.size <= 30
+
+// As in main, nothing is edited or loaded unless the view lets its key through.
+fn Screen.strike(edit self, stroke: Stroke) -> Text {
+  match stroke {
+    :undo => @press(undo)
+    :redo => @press(redo)
+    :yes => @press("y")
+    :no => @press("n")
+    :escape => @press(escape)
+    :other(n) => @press(other_keys[n % other_keys.size])
+    :rewrite(version) => {
+      _ = @press(open_editor)
+      if @session.take_hand_over() { @app.accept_edit(samples.text_of(version.outline)) }
+      @press(if @app.mode is :mending(_) { "\x04" } else { "" })
+    }
+    :load(version) => {
+      if not keys.handle(edit @app, :key(:char('r'), :ctrl)) {
+        @app.load(board_of(version.outline))
+      }
+
+      @press("")
+    }
+  }
+}
+
+type Step { text: Text, is_load: Bool = false }
+
+test "whatever is pressed, a load is undone only by a yes, and nothing else asks" (
+  strokes: Strokes,
+) {
+  var screen = Screen.new(board_of(Version.first.outline))
+  var steps: List<Step> = [Step { text: screen.app.text_to_edit() }], now = 0, is_asking = false
+
+  // The ending goes back through every step, so that each run meets the loads that it has made.
+  ending = List.filled(strokes.size, Stroke.undo).flat_map(back => [back, :yes])
+  for stroke in strokes + ending {
+    shown = screen.strike(stroke)
+    text = screen.app.text_to_edit()
+    if is_asking {
+      if stroke is :yes { now -= 1 }
+      is_asking = stroke is not :yes | :no | :escape
+    } else if stroke is :undo {
+      if steps[now].is_load { is_asking = true } else { now = max(now - 1, 0) }
+    } else if stroke is :redo {
+      now = min(now + 1, steps.size - 1)
+    } else if text != steps[now].text {
+      now += 1
+      steps.truncate(now)
+      steps.push(Step { text, is_load: stroke is :load(_) })
+    }
+
+    expect text == steps[now].text and shown.contains(question) == is_asking
+  }
+
+  expect now == 0
+}
