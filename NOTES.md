@@ -1,9 +1,6 @@
 # Notes
 
 ## Open questions
-- **Should undoing a load ask first?** It doesn't. Ctrl-Z, pressed back past a Ctrl-R, saves your
-  old board over what the other person saved, and says only that the whole board was replaced.
-  Ctrl-Y brings theirs back, but not after another change or once you've quit.
 - **Should a character have notes?** None does, so "# Not free on Tuesdays" below `cast 1 Mara` is
   moved to the top of the file, and no longer says who it's about. It could stay below that line.
 - **Should a `;;` line of the user's own be refused?** It's dropped without a word, like the
@@ -30,6 +27,7 @@
 7. Of the days that match, one whose name has the typed words, together and in order, is offered
    before one that only has those letters scattered through it.
 8. Enter sends the strip to the day that the prompt shows, unless a lock refuses it.
+9. Undo never saves over a loaded board unless the user has just said yes to that.
 
 ## Other rules
 - The shelf has no date, so a move to it or from it crosses no day. Two moves, to the shelf and then
@@ -40,6 +38,9 @@
 - Undo reaches back to when the program was started. Locks, edits and loading the file are undone
   like moves, in order. Undoing an edit or a load puts back the whole board, so the locks that it
   brought don't stop that.
+- A capital `Y` or `N` is no answer to undoing a load. The question puts down a held strip and ends a
+  search, whatever the answer.
+- A Ctrl-R that finds the same board isn't a step to undo, so Ctrl-Z doesn't stop there to ask.
 - In a search for a strip, each word has to match within the scene's number, its set or one
   character's name. Case and accents are ignored, and an exact scene number comes first.
 - Text that's pasted into the board's screen is ignored.

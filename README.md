@@ -28,6 +28,10 @@ press Ctrl-E.
 Page Up, Page Down, Home and End move the cursor further. Those keys, ← → and Delete do nothing
 while you're typing a search or a day's name, so press Esc first.
 
+Undoing a Ctrl-R saves your old board over the one that was loaded, so Ctrl-Z asks first, each time.
+`y` goes on, and `n` or Esc leaves everything as it was. Until you answer, no other key does anything
+but Ctrl-Q and Ctrl-C, which quit with the loaded board.
+
 Strips have their customary colors: white for inside by day, yellow for outside by day, blue for
 inside at night and green for outside at night. A `*` marks one that has notes.
 

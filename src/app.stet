@@ -15,6 +15,8 @@ pub type Mode =
   | sending(Id<Scene>, Search<Place>)
   // The board can't change meanwhile, or accepting the draft later would take that change back.
   | mending(Draft)
+  // The next step to undo is a load, and the user has been asked whether to go on.
+  | confirming_undo
 
 // Text from the editor that wasn't accepted, and why not.
 pub data Draft { text: Text, problem: Text }
@@ -35,12 +37,12 @@ pub type App {
   // The screen is never drawn from a layout that's out of date.
   claim @layout.lists(@history.board)
   // As in History, only putting back a whole board with its own locks is left out.
-  claim every method except [undo, redo, load] {
+  claim every method except [undo, undo_or_ask, redo, load] {
     rewrite.keeps_locks(old @history.board, @history.board)
   }
 
   // No change escapes undo, or goes unnoticed when it's time to save.
-  claim every method except [undo, redo] {
+  claim every method except [undo, undo_or_ask, redo] {
     identical(@history, old @history) or @history.follows(old @history)
   }
 
@@ -129,7 +131,7 @@ pub fn App.pick_up(edit self) {
   }
 }
 
-// Puts down the strip that's held, ends a search where it is, or discards a draft.
+// Puts down the strip that's held, ends a search where it is, discards a draft or answers no.
 pub fn App.browse(edit self) { @mode = :browsing }
 
 pub fn App.step(edit self, strip: Id<Scene>, direction: Direction) {
@@ -282,6 +284,11 @@ pub fn App.load(edit self, take board: Board) {
   @notice = :news("The file is loaded. ^Z puts your own board back in its place.")
 }
 
+// Undoing a load saves over someone else's work, so that waits for a yes.
+pub fn App.undo_or_ask(edit self) {
+  if @history.would_undo_load() { @mode = :confirming_undo } else { @undo() }
+}
+
 pub fn App.undo(edit self) {
   claim @history.now() == max((old @history).now() - 1, 0)
   claim identical(@history.versions(), (old @history).versions())
@@ -323,7 +330,7 @@ fn App.show_replayed(edit self, verb: Str, change: Change, bookmark: Bookmark) {
       @select(:banner(:day(day)))
       @notice = :news("{verb}. {@describe_lock(day)}")
     }
-    :replace(_) => {
+    :replace(_, _) => {
       @show_new_board(bookmark)
       @notice = :news("{verb}. The whole board was replaced.")
       return

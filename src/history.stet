@@ -3,7 +3,10 @@ import idmap { Id }
 import ./board { Board, Day, Move, Place, Scene }
 import ./rewrite
 
-pub type Change = move(Move) | set_lock(Id<Day>, Bool) | replace(Frozen<Board>)
+pub type Change = move(Move) | set_lock(Id<Day>, Bool) | replace(Frozen<Board>, Source)
+
+// Where a whole new board came from. The step keeps this as it's undone and redone.
+pub type Source = editor | file
 
 // True if the change can be applied to `before`, and `after` is what comes of it.
 spec fn Change.leads(self, before: Board, after: Board) -> Bool {
@@ -11,7 +14,7 @@ spec fn Change.leads(self, before: Board, after: Board) -> Bool {
   match self {
     :move(move) => before.move_leads_to(move, after)
     :set_lock(day, is_locked) => before.lock_leads_to(day, is_locked, after)
-    :replace(board) => after.is_same_as(board.value)
+    :replace(board, _) => after.is_same_as(board.value)
   }
 }
 
@@ -44,7 +47,9 @@ pub type History {
   // The board is always the version that undo and redo have reached.
   claim @trail.joins_versions() and @board.is_same_as(@versions()[@now()])
   // No change gets round a lock. Those that are left out put back a board together with its locks.
-  claim every method except [undo, redo, load] { rewrite.keeps_locks(old @board, @board) }
+  claim every method except [undo, redo, load, replace_board] {
+    rewrite.keeps_locks(old @board, @board)
+  }
   // The first board is never forgotten.
   claim every method { identical(@versions()[0], (old self).versions()[0]) }
   // A save is due whenever the revision has gone up.
@@ -102,7 +107,7 @@ pub fn History.rewrite(edit self, take board: Board) {
   }
 
   rewrite.check_locks(@board, board)
-  @load(board)
+  @replace_board(board, :editor)
 }
 
 // Takes up a board that someone else has saved. Its locks are the ones that count, as they would be
@@ -110,10 +115,18 @@ pub fn History.rewrite(edit self, take board: Board) {
 pub fn History.load(edit self, take board: Board) {
   claim identical(@board, old board) and @follows(old self)
 
+  @replace_board(board, :file)
+}
+
+fn History.replace_board(edit self, take board: Board, source: Source) {
+  claim identical(@board, old board) and @follows(old self)
+
   replaced = Frozen.of(replace(edit @board, board))
-  @trail.record(:replace(replaced), proof_only(old @board), proof_only(@board))
+  @trail.record(:replace(replaced, source), proof_only(old @board), proof_only(@board))
   count_change(edit @revision)
 }
+
+pub fn History.would_undo_load(self) -> Bool { @trail.undos.last() is some(:replace(_, :file)) }
 
 // Takes back the latest change, and returns the change that did so.
 pub fn History.undo(edit self) -> Change? {
@@ -176,7 +189,7 @@ fn apply(edit board: Board, change: Change, goal: ProofOnly<Board>) -> Change {
       board.set_lock(day, is_locked)
       :set_lock(day, was_locked)
     }
-    :replace(other) => :replace(Frozen.of(replace(edit board, other.value)))
+    :replace(other, source) => :replace(Frozen.of(replace(edit board, other.value)), source)
   }
 }
 

@@ -1,7 +1,7 @@
 // What each key does.
 import idmap { Id }
 import extra/term_ui as ui
-import extra/tui { Event, Key }
+import extra/tui { Event, Key, Mods }
 import ./app { App }
 import ./board { Direction, Place, Scene }
 import ./search { Search }
@@ -15,6 +15,7 @@ pub fn help(app: App) -> Str {
     :holding(_) => "↑↓ move  ←→ move a day  Enter put down  Del shelve  ^Z undo"
     :sending(_, _) => "↑↓ other matches  Enter send  Esc back"
     :mending(_) => "Enter back to the editor  ^D discard the edit"
+    :confirming_undo => "y undo the load  n keep the loaded board  ^Q quit"
   }
 }
 
@@ -64,6 +65,7 @@ pub fn handle(edit app: App, event: Event) -> Bool {
     :holding(strip) => while_holding(edit app, strip, key)
     :sending(strip, places) => while_sending(edit app, strip, places, key)
     :mending(_) => if key is :enter { ui.hand_over() }
+    :confirming_undo => while_confirming(edit app, key, mods)
   }
 
   true
@@ -72,12 +74,14 @@ pub fn handle(edit app: App, event: Event) -> Bool {
 fn run_command(edit app: App, letter: Char) -> Bool {
   is_mending = app.mode is :mending(_)
   match letter {
-    'e' => ui.hand_over()
+    'c' => return false
     'q' => ui.quit()
+    _ if app.mode is :confirming_undo => {}
+    'e' => ui.hand_over()
     'd' if is_mending => app.browse()
     'k' | 'z' | 'y' | 'r' if is_mending => {}
     'k' => app.toggle_lock()
-    'z' => app.undo()
+    'z' => app.undo_or_ask()
     'y' => app.redo()
     else => return false
   }
@@ -144,6 +148,14 @@ fn while_sending(edit app: App, strip: Id<Scene>, places: Search<Place>, key: Ke
     :down | :tab => app.cycle_matches(1)
     :enter => if places.chosen() is some(place) { app.send(strip, place) }
     :escape => app.pick_up()
+    else => {}
+  }
+}
+
+fn while_confirming(edit app: App, key: Key, mods: Mods) {
+  match key {
+    :char('y') if mods is :plain => app.undo()
+    :char('n') | :escape => app.browse()
     else => {}
   }
 }

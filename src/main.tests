@@ -110,7 +110,7 @@ test "someone else's save is kept, and can be loaded and then undone" {
   run_as_written()
   theirs = "Mon: 3; Tue: 2 1; Shelf:"
   (last_keys, exit_code, expected) =
-    each(("", 1, theirs), ("\x12", 0, theirs), ("\x12\x1a", 0, after_move))
+    each(("", 1, theirs), ("\x12", 0, theirs), ("\x12\x1ay", 0, after_move))
   Stdin.after(2s, move_first_strip)
   Stdin.after(3s, last_keys + quit)
   (exited_with, _) = tasks.all(

@@ -205,8 +205,12 @@ fn status_line(app: App) {
   match app.notice {
     :nothing => prompt(app)
     :news(text) => ui.label(text, style: Style { color: :green })
-    :warning(text) => ui.column(height: :at_most(3), () => ui.text(text, style: warning))
+    :warning(text) => warning_lines(text)
   }
+}
+
+fn warning_lines(text: Str) {
+  ui.column(height: :at_most(3), () => ui.text(text, style: warning))
 }
 
 fn prompt(app: App) {
@@ -220,6 +224,8 @@ fn prompt(app: App) {
       search_line("Send to", places, destination else "")
     }
     :mending(_) => ui.label("")
+    :confirming_undo =>
+      warning_lines("Undoing this saves your old board over the one that was loaded. Go on? (y/n)")
   }
 }
 

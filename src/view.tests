@@ -392,7 +392,7 @@ fn Screen.perform(edit self, deed: Deed) {
     :lengthen => @app.accept_edit(@app.text_to_edit().replace("| 3/8", "| 10 7/8"))
     :rewrite(version) => @app.accept_edit(samples.text_of(version.outline))
     :load(version) => @app.load(board_of(version.outline))
-    :undo => _ = @press(undo)
+    :undo => if @press(undo).contains(question) { _ = @press("y") }
     :redo => _ = @press(redo)
   }
 }
@@ -429,7 +429,7 @@ test "Page Down, Page Up and Home move the cursor further" {
 test "after the file is loaded twice, one undo puts the user's own board back" {
   var screen = week_screen()
   for _ in 0..2 { screen.app.load(board_of("Mon: 1")) }
-  _ = screen.press(undo)
+  _ = screen.press(undo + "y")
   expect screen.outline() == week_outline
 }
 
