@@ -110,7 +110,12 @@ redoing a change is also proved not to panic, for the first 2^63 changes, though
   redo gives exactly the board that there was at that step: its days, locks, scenes and notes, and
   the order of every day and of the shelf.
 - Undo is refused only at the first board, and redo only at the latest. No lock stops either. That
-  Ctrl-Z and Ctrl-Y ask for them is only tested.
+  Ctrl-Y redoes is only tested.
+- Unless an edit waits to be mended, Ctrl-Z asks if the next step to undo is a load, even one that
+  was redone, and otherwise undoes that step. No other key asks.
+- No key undoes a load but a `y` to that question. While it waits, no other key changes the board,
+  undo or redo, and only `n` and Esc end it. That it's shown, that `y` ends it, and that Ctrl-E
+  doesn't open the editor meanwhile, are only tested.
 
 **Saving**
 - Every change, undo and redo raises the board's revision. A try at saving ends with that revision

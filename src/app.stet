@@ -268,7 +268,7 @@ pub fn App.load(edit self, take board: Board) {
   claim if board_text.write(old board) == board_text.write(old @history.board) {
     identical(@history, old @history)
   } else {
-    identical(@history.board, old board)
+    identical(@history.board, old board) and @history.would_undo_load()
   }
 
   if board_text.write(board) == board_text.write(@board()) {
@@ -290,6 +290,7 @@ pub fn App.undo_or_ask(edit self) {
 }
 
 pub fn App.undo(edit self) {
+  proved require @mode is :confirming_undo or not @history.would_undo_load()
   claim @history.now() == max((old @history).now() - 1, 0)
   claim identical(@history.versions(), (old @history).versions())
 

@@ -52,6 +52,11 @@ pub type History {
   }
   // The first board is never forgotten.
   claim every method { identical(@versions()[0], (old self).versions()[0]) }
+  // A step that has been made stays a load, or stays something else, until it's undone and
+  // replaced.
+  claim every method {
+    every step in 0..(old self).now() { @is_load(step) == (old self).is_load(step) }
+  }
   // A save is due whenever the revision has gone up.
   claim every method { @revision > old @revision or identical(self, old self) }
 
@@ -59,6 +64,17 @@ pub spec fn History.versions(self) -> [Board] { @trail.versions }
 
 // The position of the current board in `versions`.
 pub spec fn History.now(self) -> Int { @trail.undos.size }
+
+// True if the step that leads on from that version is a load, whether or not it has been undone.
+pub spec fn History.is_load(self, step: Int) -> Bool {
+  change = if step < @now() {
+    @trail.undos.get(step)
+  } else {
+    @trail.redos.get(@now() + @trail.redos.size - 1 - step)
+  }
+
+  change is some(:replace(_, :file))
+}
 
 // True if one change was made: its board comes next, in place of any that were undone.
 pub spec fn History.follows(self, earlier: History) -> Bool {
@@ -79,7 +95,7 @@ pub fn History.move(edit self, move: Move) {
   claim if fails { identical(self, old self) }
   claim fails == (old @board).is_blocked(move.strip, move.to)
   claim if succeeds {
-    (old @board).move_leads_to(move, @board) and @follows(old self)
+    (old @board).move_leads_to(move, @board) and @follows(old self) and not @would_undo_load()
   }
 
   back = @board.move(move)
@@ -89,7 +105,7 @@ pub fn History.move(edit self, move: Move) {
 
 pub fn History.toggle_lock(edit self, day: Id<Day>) {
   claim (old @board).lock_leads_to(day, not (old @board).is_locked(day), @board)
-  claim @follows(old self)
+  claim @follows(old self) and not @would_undo_load()
 
   was_locked = @board.days.at(day).is_locked
   @board.set_lock(day, not was_locked)
@@ -101,7 +117,7 @@ pub fn History.toggle_lock(edit self, day: Id<Day>) {
 pub fn History.rewrite(edit self, take board: Board) {
   claim succeeds == rewrite.keeps_locks(old @board, old board)
   claim if succeeds {
-    identical(@board, old board) and @follows(old self)
+    identical(@board, old board) and @follows(old self) and not @would_undo_load()
   } else {
     identical(self, old self)
   }
@@ -113,20 +129,25 @@ pub fn History.rewrite(edit self, take board: Board) {
 // Takes up a board that someone else has saved. Its locks are the ones that count, as they would be
 // if the program were started again.
 pub fn History.load(edit self, take board: Board) {
-  claim identical(@board, old board) and @follows(old self)
+  claim identical(@board, old board) and @follows(old self) and @would_undo_load()
 
   @replace_board(board, :file)
 }
 
 fn History.replace_board(edit self, take board: Board, source: Source) {
   claim identical(@board, old board) and @follows(old self)
+  claim @would_undo_load() == (source is :file)
 
   replaced = Frozen.of(replace(edit @board, board))
   @trail.record(:replace(replaced, source), proof_only(old @board), proof_only(@board))
   count_change(edit @revision)
 }
 
-pub fn History.would_undo_load(self) -> Bool { @trail.undos.last() is some(:replace(_, :file)) }
+pub fn History.would_undo_load(self) -> Bool {
+  claim result == @is_load(@now() - 1)
+
+  @trail.undos.last() is some(:replace(_, :file))
+}
 
 // Takes back the latest change, and returns the change that did so.
 pub fn History.undo(edit self) -> Change? {
@@ -134,6 +155,7 @@ pub fn History.undo(edit self) -> Change? {
   claim if result is none { identical(self, old self) }
   claim (result is none) == ((old self).now() == 0)
   claim @now() == max((old self).now() - 1, 0) and identical(@versions(), (old self).versions())
+  claim every step: Int { @is_load(step) == (old self).is_load(step) }
 
   change = try @trail.undos.pop()
   spec (to, from) = (@trail.versions[@trail.undos.size], @trail.versions[@trail.undos.size + 1])
@@ -151,6 +173,7 @@ pub fn History.redo(edit self) -> Change? {
   claim (result is none) == ((old self).now() == @versions().size - 1)
   claim @now() == (old self).now() + Int(result is not none)
     and identical(@versions(), (old self).versions())
+  claim every step: Int { @is_load(step) == (old self).is_load(step) }
 
   change = try @trail.redos.pop()
   spec (from, to) = (@trail.versions[@trail.undos.size], @trail.versions[@trail.undos.size + 1])
@@ -181,6 +204,7 @@ fn apply(edit board: Board, change: Change, goal: ProofOnly<Board>) -> Change {
   proved require change.leads(board, goal)
   claim never panics
   claim board.is_same_as(goal) and result.leads(board, old board)
+  claim (result is :replace(_, :file)) == (change is :replace(_, :file))
 
   match change {
     :move(move) => :move(board.move(move) catch _ { panic("a move's way back has no lock on it") })

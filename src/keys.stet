@@ -52,8 +52,37 @@ pub fn handle(edit app: App, event: Event) -> Bool {
       and (event is :key(:char('d'), :ctrl) or app.mode is :mending(kept) and kept == draft)
   }
 
-  // Nor does main get Ctrl-R then.
-  claim if old app.mode is :mending(_) and event is :key(:char('r'), :ctrl) { result }
+  // No key takes the board back past a load, apart from a yes to the question.
+  claim every step in app.history.now()..(old app.history).now() {
+    not (old app.history).is_load(step)
+      or old app.mode is :confirming_undo and event is :key(:char('y'), :plain)
+  }
+
+  // Ctrl-Z asks if the next step to undo is a load, and otherwise undoes it. Nothing else asks.
+  claim if old app.mode is not :mending(_) | :confirming_undo {
+    is_undo = event is :key(:char('z'), :ctrl)
+    if is_undo and (old app.history).would_undo_load() {
+      app.mode is :confirming_undo and identical(app.history, old app.history)
+    } else {
+      app.mode is not :confirming_undo
+        and (not is_undo or app.history.now() == max((old app.history).now() - 1, 0))
+    }
+  }
+
+  // A yes undoes one step. No other key changes anything, and only a no ends the question.
+  claim if old app.mode is :confirming_undo {
+    if event is :key(:char('y'), :plain) {
+      app.history.now() == max((old app.history).now() - 1, 0)
+    } else {
+      is_no = event is :key(:escape, _) or event is :key(:char('n'), mods) and mods is not :ctrl
+      identical(app.history, old app.history) and (app.mode is :confirming_undo) == not is_no
+    }
+  }
+
+  // Nor does main get Ctrl-R while an edit or the question waits.
+  claim if old app.mode is :mending(_) | :confirming_undo and event is :key(:char('r'), :ctrl) {
+    result
+  }
 
   :key(key, mods) = event else return false
   app.notice = :nothing
@@ -153,6 +182,8 @@ fn while_sending(edit app: App, strip: Id<Scene>, places: Search<Place>, key: Ke
 }
 
 fn while_confirming(edit app: App, key: Key, mods: Mods) {
+  proved require app.mode is :confirming_undo
+
   match key {
     :char('y') if mods is :plain => app.undo()
     :char('n') | :escape => app.browse()
