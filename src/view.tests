@@ -560,3 +560,13 @@ test "whatever is pressed, a load is undone only by a yes, and nothing else asks
 
   expect now == 0
 }
+
+test "notes below a cast line stay there, through a restart and a move" {
+  var screen = Screen.new(board_text.read(samples.second_draft))
+  notes = "# Not free on Tuesdays\n# Needs a wig\n"
+  _ = screen.edit_text(open_editor, "cast 1 Mara\n", "cast 1 Mara\n{notes}")
+
+  screen = Screen.new(board_text.read(screen.app.text_to_edit()))
+  expect screen.press("4" + escape + delete).contains("Scene 4 is now on Shelf.")
+  expect screen.app.text_to_edit().contains("# Second draft\ncast 1 Mara\n{notes}cast 2 O’Brien\n")
+}
