@@ -97,3 +97,65 @@ test "any board that can be read survives being written" (lines: List<Line>) {
   board = read(text)
   expect contents(read(write(board))) == contents(board)
 }
+
+type Spot = Int where 0 <= it < 3
+type Subjects = List<(Heading, List<Remark>)> where it.size <= 8
+type Heading = cast(Spot) | day(Spot) | shelf | strip(Spot)
+type Remark = note(Wording) | gap
+
+table Wording  | text: Str {
+  plain        | "Needs a wig"
+  like_a_cast  | "cast 7 Zoë"
+  like_a_day   | "day Fri"
+  like_a_strip | "7 | Hall | | 1"
+  indented     | "  and boots"
+}
+
+fn Heading.written(self) -> Text {
+  match self {
+    :cast(number) => "cast {number} Mara"
+    :day(number) => "day D{number}"
+    :shelf => "shelf"
+    :strip(number) => "{number} | Hall | | 1"
+  }
+}
+
+// The notes below each line of a saved board, found without the reader. Those at the top are at "".
+fn notes_by_line(saved: Str) -> Map<Text, List<Text>> {
+  var found = Map<Text, List<Text>>(), above = ""
+  for line in saved.lines() {
+    if line.trim().strip_prefix("# ") is some(note) {
+      found.get_or_insert(above, []).push(note)
+    } else if not line.is_blank() and not line.starts_with(";;") {
+      above = line.words().list().join(" ")
+    }
+  }
+
+  found
+}
+
+test "every note is saved in its order, below the line that it was written under" (
+  top: List<Remark>,
+  subjects: Subjects,
+) {
+  var text = "", expected = Map<Text, List<Text>>(), used = Set<Text>()
+  var sections = subjects.map(((heading, remarks)) => (heading.written(), remarks))
+  sections.insert(0, ("", top))
+  for (line, remarks) in sections {
+    // Only the shelf's heading may come twice.
+    if not used.add(line) and line != "shelf" { continue }
+    text.add("{line}\n")
+    for remark in remarks {
+      match remark {
+        :note(wording) => {
+          text.add("# {wording.text}\n")
+          expected.get_or_insert(line, []).push(wording.text)
+        }
+        :gap => text.add("\n")
+      }
+    }
+  }
+
+  saved = write(read(text))
+  expect notes_by_line(saved) == expected and write(read(saved)) == saved
+}
