@@ -1,8 +1,6 @@
 # Notes
 
 ## Open questions
-- **Should a character have notes?** None does, so "# Not free on Tuesdays" below `cast 1 Mara` is
-  moved to the top of the file, and no longer says who it's about. It could stay below that line.
 - **Should a `;;` line of the user's own be refused?** It's dropped without a word, like the
   program's own, though the top of the file makes it look like a way to write a note.
 - **Should typed punctuation have to be in a day's name?** It does, since which days match was to
@@ -28,6 +26,7 @@
    before one that only has those letters scattered through it.
 8. Enter sends the strip to the day that the prompt shows, unless a lock refuses it.
 9. Undo never saves over a loaded board unless the user has just said yes to that.
+10. Every note that the user writes is still there after a save, below what it was about.
 
 ## Other rules
 - The shelf has no date, so a move to it or from it crosses no day. Two moves, to the shelf and then
@@ -61,7 +60,7 @@
 - A file that was changed outside the program is taken as it is, with its own locks, at the start
   or by Ctrl-R. It's never overwritten before it has been loaded. If it has gone, Ctrl-R says so
   and keeps the board, and the next change makes the file again.
-- A save lays the file out afresh. Lines that begin with `;;` are dropped, and notes among the `cast`
-  lines move to the top. Those notes on the whole board are shown only in the editor.
+- A save lays the file out afresh. Lines that begin with `;;` are dropped, and the `cast` lines go
+  above the first day, each with its notes.
 - Quitting with a board that can't be saved, or an edit that's still refused, exits with 1. A file
   that isn't a board also exits with 1, and Ctrl-C saves and exits with 130.

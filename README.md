@@ -55,10 +55,12 @@ as on a call sheet, that's the shoot day: `22` chooses "Day 22 Tue 20 Apr", and 
 ## The board as text
 The file and the editor show the same text. That's where you add days, scenes, cast and notes.
 
+    # A note above everything else is about the whole board.
     cast 1 Mara
+    # Any other is about the character, day or strip above it.
 
     day Mon 8 Mar
-    # A note is about the day or strip above it.
+    # Crew call 07:00
     4 | INT. KITCHEN - DAY | 1, 2 | 2 3/8
 
     locked day Tue 9 Mar
@@ -66,6 +68,8 @@ The file and the editor show the same text. That's where you add days, scenes, c
 
     shelf
     25 | EXT. LIGHTHOUSE - NIGHT | | 1/8
+
+Notes on the whole board and on characters are shown only in the editor.
 
 ## Work that couldn't be saved
 If the program ends with a board that it can't save, or an edit that's still refused, it prints that
@@ -126,6 +130,7 @@ redoing a change is also proved not to panic, for the first 2^63 changes, though
 - That text is read as the board that it describes, and that a whole board survives being written
   and read. An edit or a load is taken to change nothing if its board would be written as the same
   text.
+- That every note is saved below the line that it was written under.
 - The order in which days are offered, which is compared with a plain model.
 - Searching, the other keys and what's drawn, on boards of up to 20,000 scenes. Each row and total
   is read off the screen after runs of moves, locks, edits, loads, undo and redo.

@@ -1,6 +1,6 @@
 ;; Lines are:  cast NUMBER NAME,  day NAME,  locked day NAME,  shelf,
 ;;             SCENE | SET | CAST NUMBERS | PAGES    for a strip, and
-;;             # NOTE    for a note on the day or strip above it.
+;;             # NOTE    for a note on the character, day or strip above it.
 # The Lighthouse, week one
 cast 1 Mara
 cast 2 Elias

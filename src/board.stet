@@ -19,6 +19,8 @@ pub fn Scene.cast_text(self, separator: Str) -> Text {
 
 pub data Day { name: Text, is_locked: Bool = false, notes: List<Text> = [] }
 
+pub data Character { name: Text, notes: List<Text> = [] }
+
 pub type Place = day(Id<Day>) | shelf
 
 // The strips in one place, from first to last, and their length together.
@@ -34,8 +36,8 @@ pub type Board {
   // A group doesn't keep its order, so this does. Only the order of strips that share a place
   // matters: those of different places may be mixed here.
   pub readonly order: List<Id<Scene>> = [],
-  // The name of the character that each cast number stands for.
-  pub characters: Map<Int, Text> = Map(),
+  // The character that each cast number stands for.
+  pub characters: Map<Int, Character> = Map(),
   pub notes: List<Text> = [],
   pub shelf_notes: List<Text> = [],
 }

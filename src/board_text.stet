@@ -2,7 +2,7 @@
 import idmap { Id }
 import system
 import unicode
-import ./board { Board, Day, Place, Scene }
+import ./board { Board, Character, Day, Place, Scene }
 import ./pages { Eighths }
 
 // Lines that begin with this mark belong to the program. They're skipped, and written anew.
@@ -13,7 +13,7 @@ const blank = ascii_set(" \t")
 const help = """
   ;; Lines are:  cast NUMBER NAME,  day NAME,  locked day NAME,  shelf,
   ;;             SCENE | SET | CAST NUMBERS | PAGES    for a strip, and
-  ;;             # NOTE    for a note on the day or strip above it.
+  ;;             # NOTE    for a note on the character, day or strip above it.
   """
 
 pub table Problem      | message: Str {
@@ -39,7 +39,10 @@ pub BadLine is Shown {
 pub fn write(board: Board) -> Text {
   var out = "{help}\n"
   write_notes(edit out, board.notes, "")
-  for number, name in board.characters { out.add("cast {number} {name}\n") }
+  for number, character in board.characters {
+    out.add("cast {number} {character.name}\n")
+    write_notes(edit out, character.notes, "")
+  }
 
   for section in board.sections() {
     match section.place {
@@ -75,7 +78,7 @@ fn write_notes(edit out: Text, notes: [Text], indent: Str) {
 }
 
 // What a note on the next line would be about.
-type Subject = whole_board | place(Place) | strip(Id<Scene>)
+type Subject = whole_board | character(Int) | place(Place) | strip(Id<Scene>)
 
 type Reader {
   board: Board = Board.new(),
@@ -140,13 +143,17 @@ fn Reader.add_character(edit self, written: Str) {
   number = digits.parse_digits(10) else fail Problem.bad_character
   if name.is_empty() { fail Problem.bad_character }
   if @board.characters.has(number) { fail Problem.repeated_cast_number }
-  @board.characters[number] = name
-  @subject = :whole_board
+  @board.characters[number] = Character { name }
+  @subject = :character(number)
 }
 
 fn Reader.add_note(edit self, note: Str) {
   match @subject {
     :whole_board => @board.notes.push(note)
+    :character(number) => {
+      edit character = @board.characters.get(number) else panic("its cast line was just read")
+      character.notes.push(note)
+    }
     :place(:shelf) => @board.shelf_notes.push(note)
     :place(:day(day)) => @board.add_day_note(day, note)
     :strip(strip) => @board.add_scene_note(strip, note)

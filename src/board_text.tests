@@ -81,7 +81,7 @@ fn Line.written(self) -> Text {
 // Everything on a board, without its ids.
 fn contents(
   board: Board,
-) -> (List<Day>, List<List<Scene>>, Map<Int, Text>, List<Text>, List<Text>) {
+) -> (List<Day>, List<List<Scene>>, Map<Int, Character>, List<Text>, List<Text>) {
   strips = board.sections().map(section => section.strips.map(strip => board.scenes.at(strip)))
   (board.days.by_id.values, strips, board.characters, board.notes, board.shelf_notes)
 }

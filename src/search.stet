@@ -111,8 +111,8 @@ type Term { query: fuzzy.Query, cast_scores: Map<Int, Int> }
 fn Term.new(board: Board, word: Str) -> Term {
   query = any_case_query(word)
   var cast_scores = Map<Int, Int>()
-  for number, name in board.characters {
-    if query.score(name) is some(points) { cast_scores[number] = points }
+  for number, character in board.characters {
+    if query.score(character.name) is some(points) { cast_scores[number] = points }
   }
 
   Term { query, cast_scores }

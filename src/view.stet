@@ -189,7 +189,7 @@ fn details(app: App) {
     :banner(:shelf) => detail_lines(summary, board.shelf_notes)
     :strip(strip) => {
       scene = board.scenes.at(strip)
-      names = scene.cast.map(number => board.characters.get(number) else "cast {number}")
+      names = scene.cast.map(number => board.characters.get(number)?.name else "cast {number}")
       with_cast = if names.is_empty() { "" } else { " with {names.join(", ")}" }
       detail_lines("{summary} · Scene {scene.number}{with_cast}", scene.notes)
     }
