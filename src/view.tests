@@ -570,3 +570,13 @@ test "notes below a cast line stay there, through a restart and a move" {
   expect screen.press("4" + escape + delete).contains("Scene 4 is now on Shelf.")
   expect screen.app.text_to_edit().contains("# Second draft\ncast 1 Mara\n{notes}cast 2 O’Brien\n")
 }
+
+test "a ;; line of the user's own becomes a note, and the help lines don't" {
+  var screen = Screen.new(board_text.read(samples.second_draft))
+  before = screen.app.text_to_edit()
+  _ = screen.press(down)
+  shown = screen.edit_text(open_editor, "2/8\n", "2/8\n;; ring the harbour master\n")
+  expect shown.contains("EXT. PIER - DAY *") and shown.contains("\nring the harbour master")
+  expect screen.app.text_to_edit()
+    == before.replace("2/8\n", "2/8\n       # ring the harbour master\n")
+}
