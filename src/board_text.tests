@@ -101,7 +101,13 @@ test "any board that can be read survives being written" (lines: List<Line>) {
 type Spot = Int where 0 <= it < 3
 type Subjects = List<(Heading, List<Remark>)> where it.size <= 8
 type Heading = cast(Spot) | day(Spot) | shelf | strip(Spot)
-type Remark = note(Wording) | gap
+type Remark = note(Mark, Wording) | gap | help(Spot) | first_help(Spot)
+
+table Mark   | text: Str {
+  hash       | "# "
+  semicolons | ";; "
+  tabbed     | "\t;; "
+}
 
 table Wording  | text: Str {
   plain        | "Needs a wig"
@@ -109,7 +115,16 @@ table Wording  | text: Str {
   like_a_day   | "day Fri"
   like_a_strip | "7 | Hall | | 1"
   indented     | "  and boots"
+  like_help    | "Lines are: to be learned by Friday"
+  longer_help  | "Lines are:  cast NUMBER NAME,  day NAME,  locked day NAME,  shelf, and so on"
 }
+
+// Files that were saved before characters had notes begin with this.
+const first_help = """
+  ;; Lines are:  cast NUMBER NAME,  day NAME,  locked day NAME,  shelf,
+  ;;             SCENE | SET | CAST NUMBERS | PAGES    for a strip, and
+  ;;             # NOTE    for a note on the day or strip above it.
+  """
 
 fn Heading.written(self) -> Text {
   match self {
@@ -147,15 +162,28 @@ test "every note is saved in its order, below the line that it was written under
     text.add("{line}\n")
     for remark in remarks {
       match remark {
-        :note(wording) => {
-          text.add("# {wording.text}\n")
+        :note(mark, wording) => {
+          text.add("{mark.text}{wording.text}\n")
           expected.get_or_insert(line, []).push(wording.text)
         }
         :gap => text.add("\n")
+        :help(at) => text.add("{help.lines()[at]}\n")
+        :first_help(at) => text.add("{first_help.lines()[at]}\n")
       }
     }
   }
 
   saved = write(read(text))
   expect notes_by_line(saved) == expected and write(read(saved)) == saved
+}
+
+test "the help never becomes a note, even if an editor has changed its spacing" {
+  (from, to) = each((" ", " "), ("\n", " \r\n"), ("    ", "\t"), (";;", "  ;;"))
+  saved = "\u{feff}{each(help, first_help).replace(from, to)}\n{tidy}"
+  expect write(read(saved)) == "{help}\n{tidy}"
+}
+
+test "a ;; line is read just as it would be with # in place of the mark" (rest: Text) {
+  note = rest.replace("\n", " ")
+  expect write(read("day Mon\n;;{note}")) == write(read("day Mon\n#{note}"))
 }
