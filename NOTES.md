@@ -1,8 +1,6 @@
 # Notes
 
 ## Open questions
-- **Should a `;;` line of the user's own be refused?** It's dropped without a word, like the
-  program's own, though the top of the file makes it look like a way to write a note.
 - **Should typed punctuation have to be in a day's name?** It does, since which days match was to
   stay as it is. So `day-2` doesn't offer "Day 2" at all, though that has just those words, and it
   does offer "Day 1 - 22 Mar".
@@ -60,7 +58,8 @@
 - A file that was changed outside the program is taken as it is, with its own locks, at the start
   or by Ctrl-R. It's never overwritten before it has been loaded. If it has gone, Ctrl-R says so
   and keeps the board, and the next change makes the file again.
-- A save lays the file out afresh. Lines that begin with `;;` are dropped, and the `cast` lines go
-  above the first day, each with its notes.
+- A save lays the file out afresh. The `cast` lines go above the first day, each with its notes.
+- A `;;` line is the program's help, wherever it is and however it's spaced, if it has just the words
+  of a help line of this version or an earlier one. So a help line that's reworded becomes a note.
 - Quitting with a board that can't be saved, or an edit that's still refused, exits with 1. A file
   that isn't a board also exits with 1, and Ctrl-C saves and exits with 130.

@@ -69,7 +69,8 @@ The file and the editor show the same text. That's where you add days, scenes, c
     shelf
     25 | EXT. LIGHTHOUSE - NIGHT | | 1/8
 
-Notes on the whole board and on characters are shown only in the editor.
+Notes on the whole board and on characters are shown only in the editor. A line of your own
+that begins with `;;`, like the help at the top of the file, is a note too, and is saved with `#`.
 
 ## Work that couldn't be saved
 If the program ends with a board that it can't save, or an edit that's still refused, it prints that
@@ -130,7 +131,8 @@ redoing a change is also proved not to panic, for the first 2^63 changes, though
 - That text is read as the board that it describes, and that a whole board survives being written
   and read. An edit or a load is taken to change nothing if its board would be written as the same
   text.
-- That every note is saved below the line that it was written under.
+- That every note is saved below the line that it was written under, and that the help never
+  becomes one.
 - The order in which days are offered, which is compared with a plain model.
 - Searching, the other keys and what's drawn, on boards of up to 20,000 scenes. Each row and total
   is read off the screen after runs of moves, locks, edits, loads, undo and redo.

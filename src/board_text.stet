@@ -5,16 +5,19 @@ import unicode
 import ./board { Board, Character, Day, Place, Scene }
 import ./pages { Eighths }
 
-// Lines that begin with this mark belong to the program. They're skipped, and written anew.
-const help_mark = ";;"
-
 const blank = ascii_set(" \t")
 
+// These lines are skipped, and written anew. Any other line with their mark is the user's note.
 const help = """
   ;; Lines are:  cast NUMBER NAME,  day NAME,  locked day NAME,  shelf,
   ;;             SCENE | SET | CAST NUMBERS | PAGES    for a strip, and
   ;;             # NOTE    for a note on the character, day or strip above it.
   """
+
+// Saved files still have these, so a line that's changed in `help` has to be added here.
+const retired_help = ";;             # NOTE    for a note on the day or strip above it."
+
+const help_words: List<List<Text>> = "{help}\n{retired_help}".lines().map(line => words_of(line))
 
 pub table Problem      | message: Str {
   unknown_line         | "expected cast, day, locked day, shelf, a strip or a # note"
@@ -101,8 +104,11 @@ pub fn read(text: Str) -> Board {
 }
 
 fn Reader.read_line(edit self, line: Str) {
-  if line.is_empty() or line.starts_with(help_mark) { return }
-  if line.strip_prefix("#") is some(note) { return @add_note(note.trim_prefix(" ")) }
+  if line.is_empty() or is_help(line) { return }
+  if (line.strip_prefix("#") else line.strip_prefix(";;")) is some(note) {
+    return @add_note(note.trim_prefix(" "))
+  }
+
   if line.has('|') { return @add_strip(read_scene(line)) }
 
   (keyword, rest) = first_word(line)
@@ -118,6 +124,11 @@ fn Reader.read_line(edit self, line: Str) {
     else => fail Problem.unknown_line
   }
 }
+
+// Compares words, since an editor may have changed the spacing.
+fn is_help(line: Str) -> Bool { line.starts_with(";;") and help_words.has(words_of(line)) }
+
+fn words_of(line: Str) -> List<Text> { line.words().map(word => "{word}") }
 
 fn Reader.enter(edit self, place: Place) {
   @place = place
