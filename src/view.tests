@@ -580,3 +580,38 @@ test "a ;; line of the user's own becomes a note, and the help lines don't" {
   expect screen.app.text_to_edit()
     == before.replace("2/8\n", "2/8\n       # ring the harbour master\n")
 }
+
+// The text of a board, with two days' names in each other's places.
+fn with_names_swapped(text: Str, a: Str, b: Str) -> Text {
+  text
+    .replace("day {a}\n", "day ?\n")
+    .replace("day {b}\n", "day {a}\n")
+    .replace("day ?\n", "day {b}\n")
+}
+
+test "an edit can't take a day's name across a locked day, even if that day is empty" {
+  draft = samples.second_draft
+  eve = "day New Year’s Eve\n"
+  edited = each(
+    with_names_swapped(draft, "Mon", "Wed"),
+    draft.replace(eve, "").replace("day Mon\n", "{eve}day Mon\n"),
+  )
+  var screen = Screen.new(board_text.read(draft))
+  screen.app.accept_edit(edited)
+  expect screen.press("").contains("Tue is locked") and screen.app.text_to_edit() == edited
+  expect screen.outline() == "Mon: 1 2; Tue!: 3; Wed: 4; New Year’s Eve:; Shelf:"
+}
+
+test "days may be renamed, and swap names on their own side of a locked day" {
+  draft = samples.second_draft
+  (edited, outline) = each(
+    (
+      with_names_swapped(draft, "Wed", "New Year’s Eve"),
+      "Mon: 1 2; Tue!: 3; New Year’s Eve: 4; Wed:; Shelf:",
+    ),
+    (draft.replace("day Mon", "day Sun"), "Sun: 1 2; Tue!: 3; Wed: 4; New Year’s Eve:; Shelf:"),
+  )
+  var screen = Screen.new(board_text.read(draft))
+  screen.app.accept_edit(edited)
+  expect screen.press("").contains("The board is updated.") and screen.outline() == outline
+}
