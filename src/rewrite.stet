@@ -33,12 +33,23 @@ pub table lock_allows(was: Side, now: Side) -> Bool {
   _           | _           => true
 }
 
-// True if each day that's locked on `before` is still on `after`, and no scene has gone into, out
-// of or across it.
+// True if each day that's locked on `before` is still on `after`, no scene has gone into, out of or
+// across it, and no day's name has gone across it.
 pub spec fn keeps_locks(before: Board, after: Board) -> Bool {
   every day_key: Text {
     if before.days.find(day_key) is some(day) and before.is_locked(day) {
-      after.days.find(day_key) is some(kept) and keeps_sides(before, day, after, kept)
+      after.days.find(day_key) is some(kept)
+        and keeps_sides(before, day, after, kept)
+        and keeps_names(before, day, after, kept)
+    }
+  }
+}
+
+// True if each name that both boards have is on the same side of that day on both.
+pub spec fn keeps_names(before: Board, day: Id<Day>, after: Board, kept: Id<Day>) -> Bool {
+  every day_key: Text {
+    if before.days.find(day_key) is some(was) and after.days.find(day_key) is some(now) {
+      before.is_before(was, day) == after.is_before(now, kept)
     }
   }
 }
