@@ -7,16 +7,14 @@
 - **Should an edit be able to renumber a scene and take it across a locked day at once?** It can,
   since a scene is known only by its number. That counts as removing one scene and adding another,
   and the program names the one that was removed.
-- **Should an edit be able to swap the names of two days on either side of a locked one?** It can,
-  since the calendar is the order of the headings. Mon's scenes are then on a day named Wed, though
-  still above locked Tue, and there's no warning.
 - **Should a search take other spellings of a letter?** It doesn't, so `o'brien` doesn't find
   O’Brien with a curly apostrophe, `straße` doesn't find STRASSE, and `coeur` doesn't find Cœur.
 
 ## What must always hold
 1. A day's page count is the exact sum of its strips' eighths.
 2. A length that's printed and read back is the same length.
-3. A strip never moves into, out of or across a locked day.
+3. A strip never moves into, out of or across a locked day, and no edit takes a day's name across
+   one.
 4. Every change can be undone, and undoing a move puts every day back in exactly its previous order.
 5. Every scene is on exactly one day, or on the shelf.
 6. Nobody's work is lost without a word: not a move, not a note, and not what someone else saved.
@@ -52,7 +50,9 @@
   Shelf. A cast number needs no `cast` line. Strips above the first day are on the shelf.
 - An edit obeys the locks that the board had when the editor opened, even one that the edit takes
   off. It can't rename or remove a locked day, add or remove that day's scenes, or move a strip
-  across it. It can change those scenes' sets, cast, lengths and notes.
+  or a day's name across it. It can change those scenes' sets, cast, lengths and notes.
+- Each edit is compared only with the board before it. A day's name that differs in more than case,
+  if only by an accent or the kind of apostrophe, is a new name, and can go on either side of a lock.
 - Deleting a strip's line in the editor removes the scene, and the program names what was removed.
 - An edit that's refused is kept, and the board can't change until it's mended or discarded.
 - A file that was changed outside the program is taken as it is, with its own locks, at the start

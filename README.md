@@ -101,11 +101,12 @@ redoing a change is also proved not to panic, for the first 2^63 changes, though
   tested.
 
 **Edits**
-- An edit is accepted only if every locked day is still there, and no scene has gone into, out of or
-  across one, however many lines were changed. Any edit that reads as a board and keeps to that is
-  accepted. Days are matched by name and scenes by number, so a scene that's given a new number
-  counts as a new scene. "Across" goes by the order of the headings, and not by the dates in their
-  names. Reading the text into a board is only tested.
+- An edit is accepted only if every locked day is still there, no scene has gone into, out of or
+  across one, and no day's name is on the other side of one, however many lines were changed. Any
+  edit that reads as a board and keeps to that is accepted. Days are matched by name and scenes by
+  number, so a day with a new name or a scene with a new number counts as a new one. "Across" goes
+  by the order of the headings, and not by the dates in their names, which the program doesn't read.
+  Reading the text into a board is only tested.
 - No other change gets round a lock, apart from Ctrl-R, which takes the file with its own locks, and
   undo and redo, which put back an earlier or later board with the locks that it had.
 - An edit that's refused is kept whole. No key changes the board then, and only Ctrl-D discards it.

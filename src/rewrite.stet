@@ -4,13 +4,17 @@ import idmap { Id }
 import unicode
 import ./board { Board, Day, Scene }
 
-pub type Breach = day_gone(day: Text) | strip_moved(day: Text, scene: Text)
+pub type Breach =
+  | day_gone(day: Text)
+  | strip_moved(day: Text, scene: Text)
+  | day_moved(day: Text, other: Text)
 
 pub fn Breach.message(self) -> Text {
   match self {
     :day_gone(day) => "{day} is locked, so it can't be renamed or removed"
     :strip_moved(day, scene) =>
       "{day} is locked, so scene {scene} can't move into, out of or across it"
+    :day_moved(day, other) => "{day} is locked, so {other} can't move to the other side of it"
   }
 }
 
@@ -68,16 +72,19 @@ pub fn check_locks(before: Board, after: Board) {
   claim succeeds == keeps_locks(before, after)
 
   journeys = journeys_between(before, after)
+  namesakes = before.days.by_id.values.map(day => after.find_day(day.name))
   for was_at, day in before.days.by_id.values {
     invariant every day_key: Text {
       if before.days.find(day_key) is some(id)
           and before.is_locked(id)
           and before.days.by_id.position_of(id) < was_at {
-        after.days.find(day_key) is some(kept) and keeps_sides(before, id, after, kept)
+        after.days.find(day_key) is some(kept)
+          and keeps_sides(before, id, after, kept)
+          and keeps_names(before, id, after, kept)
       }
     }
 
-    spec id = before.days.by_id.id_at(was_at)
+    id = before.days.by_id.id_at(was_at)
     prove before.days.get(id) == day
     if not day.is_locked { continue }
     prove before.is_locked(id)
@@ -101,6 +108,50 @@ pub fn check_locks(before: Board, after: Board) {
     }
 
     prove keeps_sides(before, id, after, kept)
+    if name_across(before, id, after, kept, namesakes) is some(other) {
+      fail Breach.day_moved(day.name, other)
+    }
+  }
+}
+
+// Returns the earliest day's name that has gone across `day`, which is `kept` on the new board.
+fn name_across(
+  before: Board,
+  day: Id<Day>,
+  after: Board,
+  kept: Id<Day>,
+  namesakes: [Id<Day>?],
+) -> Text? {
+  require before.days.has(day) and after.days.has(kept)
+  proved require are_namesakes(namesakes, before, after)
+  claim (result is none) == keeps_names(before, day, after, kept)
+
+  (was_at, now_at) = (before.position_of(:day(day)), after.position_of(:day(kept)))
+  for from, namesake in namesakes {
+    invariant every key: Text {
+      if before.days.find(key) is some(was)
+          and before.days.by_id.position_of(was) < from
+          and after.days.find(key) is some(now) {
+        before.is_before(was, day) == after.is_before(now, kept)
+      }
+    }
+
+    other = before.days.by_id.values[from]
+    spec id = before.days.by_id.id_at(from)
+    prove before.days.get(id) == other
+    prove before.days.find(unicode.name_key(other.name)) == id
+    if namesake is some(now) and (from < was_at) != (after.position_of(:day(now)) < now_at) {
+      return other.name
+    }
+  }
+
+  none
+}
+
+// True if this has, for each day of `before` in order, any day of `after` with the same name.
+spec fn are_namesakes(namesakes: [Id<Day>?], before: Board, after: Board) -> Bool {
+  namesakes.size == before.days.by_id.size() and every at, day in before.days.by_id.values {
+    namesakes[at] == after.days.find(unicode.name_key(day.name))
   }
 }
 

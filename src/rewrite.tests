@@ -31,6 +31,19 @@ test "a locked day can't be renamed to get round its lock" {
   expect check_locks(board_of(week), after) fails Breach.day_gone("Tue")
 }
 
+test "a rewrite can't take a day's name across a locked day" {
+  (before, after, day) = each(
+    (week, "Wed: 1 2; Tue!: 3 4; Mon: 5; Shelf: 6", "Mon"),
+    (week, "Sun: 1 2; Tue: 3 4; Wed: 5; MON:; Shelf: 6", "Mon"),
+    // Each name moves up by a day, but the locked one doesn't.
+    (week, "Wed: 1 2; Tue!: 3 4; Thu: 5; Shelf: 6", "Wed"),
+    // It's the locked day that moves, or two of them.
+    ("Mon:; Tue!: 1", "Tue!: 1; Mon:", "Mon"),
+    ("Tue!:; Wed!:", "Wed!:; Tue!:", "Wed"),
+  )
+  expect check_locks(board_of(before), board_of(after)) fails Breach.day_moved("Tue", day)
+}
+
 test "a rewrite that moves one strip is refused just when that move would be" {
   locks = each(0..16)
   days = List.filled_by(4, day => "D{day}{if (locks >> day) % 2 == 1 { "!" } else { "" }}:")
@@ -94,6 +107,13 @@ fn scenes_around(lines: [Line], at: Size) -> (Set<Line>, Set<Line>, Set<Line>) {
 
 fn scenes_in(lines: [Line]) -> Set<Line> { Set.of(lines.filter(line => line is :scene(_))) }
 
+// The headings that were above a line and are now below it, or the other way round.
+fn days_across(before: [Line], was_at: Size, after: [Line], now_at: Size) -> Set<Line> {
+  down = before[..was_at].filter(line => after[now_at + 1..].has(line))
+  up = before[was_at + 1..].filter(line => after[..now_at].has(line))
+  Set.of((down + up).filter(line => line is :day(_)))
+}
+
 // What's wrong with the edit, as the earliest lock that it breaks sees it.
 fn model_breaches(before: [Line], after: [Line], locks: [Bool]) -> List<Breach> {
   for was_at, line in before {
@@ -104,9 +124,11 @@ fn model_breaches(before: [Line], after: [Line], locks: [Bool]) -> List<Breach> 
     (is_earlier, is_on, is_later) = scenes_around(after, now_at)
     var moved = was_on.difference(is_on).union(is_on.difference(was_on))
     moved.add_all(was_earlier.intersection(is_later).union(was_later.intersection(is_earlier)))
+    if moved.size == 0 { moved = days_across(before, was_at, after, now_at) }
     if moved.size == 0 { continue }
-    return moved.filter_map(scene => {
-      if scene is :scene(number) { Breach.strip_moved("Day{day}", "{number}") } else { none }
+    return moved.map(other => match other {
+      :scene(number) => Breach.strip_moved("Day{day}", "{number}")
+      :day(number) => Breach.day_moved("Day{day}", "Day{number}")
     })
   }
 
