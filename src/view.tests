@@ -615,3 +615,16 @@ test "days may be renamed, and swap names on their own side of a locked day" {
   screen.app.accept_edit(edited)
   expect screen.press("").contains("The board is updated.") and screen.outline() == outline
 }
+
+test "a straight apostrophe finds curly ones, which stay as they were written" {
+  var screen = Screen.new(board_text.read(samples.second_draft))
+  for (typed, number) in [("o'brien", 2), ("mara's", 1)] {
+    shown = screen.press(escape + typed)
+    expect shown.contains("Find: {typed}_  1 of 1") and shown.contains("› {number} ")
+  }
+
+  expect screen.press(escape + "4" + enter + "new year's" + enter).contains("now on New Year’s Eve")
+  expect screen.outline() == "Mon: 1 2; Tue!: 3; Wed:; New Year’s Eve: 4; Shelf:"
+  saved = screen.app.text_to_edit()
+  expect saved.count("’") == 3 and not saved.contains("'")
+}
