@@ -178,3 +178,58 @@ test "places are offered in the order that a plain model gives" (drawn: Names, o
     expect (text, offered(board, text)) == (text, model_offers(names, typed))
   }
 }
+
+table Apostrophe | text: Str {
+  straight       | "'"
+  opening        | "‘"
+  closing        | "’"
+}
+
+type Piece = o | b | space | apostrophe(Apostrophe)
+type Pieces = List<Piece> where it.size <= 4
+type Spellings = List<Pieces> where it.size <= 4
+
+fn spelled(pieces: [Piece], is_straight: Bool) -> Text {
+  letters = pieces.map(piece => match piece {
+    :o => "O"
+    :b => "B"
+    :space => " "
+    :apostrophe(kind) => if is_straight { "'" } else { kind.text }
+  })
+
+  letters.join("")
+}
+
+// Each spelling is in a character's name, a day's name, a set and a scene's number, on its own.
+// Returns the positions of the strips and the places that are found.
+fn positions_found(names: [Pieces], typed: [Piece], is_straight: Bool) -> (List<Int>, List<Int>) {
+  var text = ""
+  for at, pieces in names {
+    name = "{spelled(pieces, is_straight)}{at}"
+    text.add(
+      "cast {at} {name}\nday {name}\n1{at} | | {at} | 1\n2{at} | {name} | | 1\n{name} | | | 1\n"
+    )
+  }
+
+  board = board_text.read(text)
+  query = spelled(typed, is_straight)
+  (
+    for_strips(board, query).matches.map(strip => board.scenes.by_id.position_of(strip)),
+    for_places(board, query).matches.map(place => board.position_of(place)),
+  )
+}
+
+test "the kind of apostrophe changes neither what's found nor its order" (
+  names: Spellings,
+  other: Pieces,
+) {
+  for typed in names + [other] + Apostrophe.all.map(kind => [Piece.apostrophe(kind)]) {
+    expect positions_found(names, typed, false) == positions_found(names, typed, true)
+  }
+}
+
+test "a whole name comes first with any apostrophe, unless another day is spelled that way" {
+  board = samples.board_with_days(["Jo’s day 2", "Jo’s day", "Jo's day"])
+  expect offered(board, "jo‘s day") == ["Jo’s day", "Jo's day", "Jo’s day 2"]
+  expect offered(board, "jo's day") == ["Jo's day", "Jo’s day", "Jo’s day 2"]
+}
