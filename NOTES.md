@@ -7,8 +7,8 @@
 - **Should an edit be able to renumber a scene and take it across a locked day at once?** It can,
   since a scene is known only by its number. That counts as removing one scene and adding another,
   and the program names the one that was removed.
-- **Should a search take other spellings of a letter?** It doesn't, so `o'brien` doesn't find
-  O’Brien with a curly apostrophe, `straße` doesn't find STRASSE, and `coeur` doesn't find Cœur.
+- **Should a search take other spellings of a letter?** It doesn't, so `straße` doesn't find
+  STRASSE, and `coeur` doesn't find Cœur.
 
 ## What must always hold
 1. A day's page count is the exact sum of its strips' eighths.
@@ -39,8 +39,9 @@
 - In a search for a strip, each word has to match within the scene's number, its set or one
   character's name. Case and accents are ignored, and an exact scene number comes first.
 - Text that's pasted into the board's screen is ignored.
-- A day's whole name comes first whatever its case and accents. Of names that differ only in their
-  accents, the one that's spelled as typed comes first, and the rest go in calendar order.
+- A day's whole name comes first whatever its case, accents and apostrophes. Of names that differ
+  only in their accents or apostrophes, the one that's spelled as typed comes first, and the rest go
+  in calendar order.
 - If what's typed for a day has no letters or digits, it has no words to be found together.
 - A strip is outside if its set begins with EXT. Its time is the last DAY or NIGHT that stands alone
   between punctuation, as in "INT. NIGHT CLUB - DAY". With neither, it's at night if the set has

@@ -35,6 +35,9 @@ but Ctrl-Q and Ctrl-C, which quit with the loaded board.
 Strips have their customary colors: white for inside by day, yellow for outside by day, blue for
 inside at night and green for outside at night. A `*` marks one that has notes.
 
+A search for a strip or a day ignores case and accents, and takes ' ‘ and ’ for one another, so
+`o'brien` finds O’Brien.
+
 ## Naming a day
 A day, or the shelf, matches if its name has the letters of each word that you type, in order. The
 prompt shows where Enter will send the strip, and ↓ goes through the matches in this order:

@@ -40,13 +40,15 @@ pub fn for_strips(board: Board, typed: Str) -> Search<Id<Scene>> {
 pub fn for_places(board: Board, typed: Str) -> Search<Place> {
   places = List.filled_by(board.days.by_id.size() + 1, position => board.place_at(position))
   names = places.map(place => "{board.name_of(place)}")
-  var best = any_case_query(typed).best_match_indexes(names, names.size)
+  var best =
+    loose_query(typed).best_match_indexes(names.map(name => straightened(name)), names.size)
   phrase = Phrase.new(typed)
   best.sort_by(position => rank(phrase.fit(names[position]), position))
   Search { typed, matches: best.map(position => places[position]) }
 }
 
-// How a name fits what was typed. Two days' names may differ only in their accents.
+// How a name fits what was typed. Two days' names may differ only in their accents or apostrophes,
+// which folding treats alike.
 type Fit = whole_name | whole_name_but_for_accents | together_from(word: Size) | scattered
 
 // Lower comes first. `position` is in the calendar, with the shelf last. Scattered matches all rank
@@ -109,23 +111,33 @@ fn is_in_word(char: Char) -> Bool {
 type Term { query: fuzzy.Query, cast_scores: Map<Int, Int> }
 
 fn Term.new(board: Board, word: Str) -> Term {
-  query = any_case_query(word)
+  query = loose_query(word)
   var cast_scores = Map<Int, Int>()
   for number, character in board.characters {
-    if query.score(character.name) is some(points) { cast_scores[number] = points }
+    if score_name(query, character.name) is some(points) { cast_scores[number] = points }
   }
 
   Term { query, cast_scores }
 }
 
 // A capital would make the query match case, and then "Kit" wouldn't find KITCHEN.
-fn any_case_query(typed: Str) -> fuzzy.Query { fuzzy.query(unicode.lower(typed)) }
+fn loose_query(typed: Str) -> fuzzy.Query { fuzzy.query(straightened(unicode.lower(typed))) }
+
+// A query ignores accents but tells apostrophes apart, so it and the names that it scores have one
+// kind.
+fn straightened(text: Str) -> Text { text.replace("‘", "'").replace("’", "'") }
+
+// This runs for every strip at each key, so it doesn't copy a name that can't have a curly
+// apostrophe.
+fn score_name(query: fuzzy.Query, name: Str) -> Int? {
+  if name.is_ascii() { query.score(name) } else { query.score(straightened(name)) }
+}
 
 fn score(terms: [Term], scene: Scene) -> Int? {
   var total = 0
   for term in terms {
     // Each is scored alone, or a word could match by a letter from here and a letter from there.
-    var best = better(term.query.score(scene.number), term.query.score(scene.set))
+    var best = better(score_name(term.query, scene.number), score_name(term.query, scene.set))
     for number in scene.cast { best = better(best, term.cast_scores.get(number)) }
     total += try best
   }
