@@ -1,14 +1,7 @@
 # Notes
 
 ## Open questions
-- **Should typed punctuation have to be in a day's name?** It does, since which days match was to
-  stay as it is. So `day-2` doesn't offer "Day 2" at all, though that has just those words, and it
-  does offer "Day 1 - 22 Mar".
-- **Should an edit be able to renumber a scene and take it across a locked day at once?** It can,
-  since a scene is known only by its number. That counts as removing one scene and adding another,
-  and the program names the one that was removed.
-- **Should a search take other spellings of a letter?** It doesn't, so `straße` doesn't find
-  STRASSE, and `coeur` doesn't find Cœur.
+None.
 
 ## What must always hold
 1. A day's page count is the exact sum of its strips' eighths.
@@ -42,6 +35,8 @@
 - A day's whole name comes first whatever its case, accents and apostrophes. Of names that differ
   only in their accents or apostrophes, the one that's spelled as typed comes first, and the rest go
   in calendar order.
+- Typed punctuation has to be in a day's name, though any apostrophe stands for another. So `day-2`
+  doesn't offer "Day 2", and does offer "Day 1 - 22 Mar".
 - If what's typed for a day has no letters or digits, it has no words to be found together.
 - A strip is outside if its set begins with EXT. Its time is the last DAY or NIGHT that stands alone
   between punctuation, as in "INT. NIGHT CLUB - DAY". With neither, it's at night if the set has
@@ -55,6 +50,8 @@
 - Each edit is compared only with the board before it. A day's name that differs in more than case,
   if only by an accent or the kind of apostrophe, is a new name, and can go on either side of a lock.
 - Deleting a strip's line in the editor removes the scene, and the program names what was removed.
+- A scene is known only by its number, so one edit may renumber it and take it across a locked day.
+  That removes one scene, which is named, and adds another.
 - An edit that's refused is kept, and the board can't change until it's mended or discarded.
 - A file that was changed outside the program is taken as it is, with its own locks, at the start
   or by Ctrl-R. It's never overwritten before it has been loaded. If it has gone, Ctrl-R says so

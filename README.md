@@ -36,7 +36,7 @@ Strips have their customary colors: white for inside by day, yellow for outside 
 inside at night and green for outside at night. A `*` marks one that has notes.
 
 A search for a strip or a day ignores case and accents, and takes ' ‘ and ’ for one another, so
-`o'brien` finds O’Brien.
+`o'brien` finds O’Brien. Other spellings don't match: `straße` doesn't find STRASSE, nor `coeur` Cœur.
 
 ## Naming a day
 A day, or the shelf, matches if its name has the letters of each word that you type, in order. The

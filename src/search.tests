@@ -233,3 +233,10 @@ test "a whole name comes first with any apostrophe, unless another day is spelle
   expect offered(board, "jo‘s day") == ["Jo’s day", "Jo's day", "Jo’s day 2"]
   expect offered(board, "jo's day") == ["Jo's day", "Jo’s day", "Jo’s day 2"]
 }
+
+test "other spellings of a letter don't match" {
+  (a, b) = each(("straße", "STRASSE"), ("cœur", "coeur"))
+  (typed, name) = each((a, b), (b, a))
+  board = board_text.read("day {name}\n1 | {name} | | 1")
+  expect for_strips(board, typed).matches.is_empty() and offered(board, typed).is_empty()
+}

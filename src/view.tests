@@ -628,3 +628,10 @@ test "a straight apostrophe finds curly ones, which stay as they were written" {
   saved = screen.app.text_to_edit()
   expect saved.count("’") == 3 and not saved.contains("'")
 }
+
+test "one edit may renumber a scene and take it across a locked day, and names the one removed" {
+  var screen = Screen.new(board_of("Mon: 1; Tue!:; Wed:"))
+  screen.app.accept_edit(samples.text_of("Mon:; Tue!:; Wed: 2"))
+  expect screen.press("").contains("Removed 1 scene (^Z to undo): 1")
+  expect screen.outline() == "Mon:; Tue!:; Wed: 2; Shelf:"
+}
