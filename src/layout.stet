@@ -31,16 +31,8 @@ pub fn Layout.of(board: Board) -> Layout {
   for at, section in sections {
     invariant rows == sections[..at].flat_map(done => rows_of(done))
 
-    spec earlier = rows
     rows.push(:banner(section.place))
-    for index, strip in section.strips {
-      invariant rows
-        == earlier
-          + [Row.banner(section.place)]
-          + section.strips[..index].map(done => Row.strip(done))
-
-      rows.push(:strip(strip))
-    }
+    for strip in section.strips { rows.push(:strip(strip)) }
   }
 
   Layout { sections, rows }

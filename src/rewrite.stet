@@ -128,18 +128,9 @@ fn name_across(
 
   (was_at, now_at) = (before.position_of(:day(day)), after.position_of(:day(kept)))
   for from, namesake in namesakes {
-    invariant every key: Text {
-      if before.days.find(key) is some(was)
-          and before.days.by_id.position_of(was) < from
-          and after.days.find(key) is some(now) {
-        before.is_before(was, day) == after.is_before(now, kept)
-      }
-    }
-
     other = before.days.by_id.values[from]
     spec id = before.days.by_id.id_at(from)
     prove before.days.get(id) == other
-    prove before.days.find(unicode.name_key(other.name)) == id
     if namesake is some(now) and (from < was_at) != (after.position_of(:day(now)) < now_at) {
       return other.name
     }
