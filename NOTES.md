@@ -26,8 +26,8 @@ None.
 - Undo reaches back to when the program was started. Locks, edits and loading the file are undone
   like moves, in order. Undoing an edit or a load puts back the whole board, so the locks that it
   brought don't stop that.
-- A capital `Y` or `N` is no answer to undoing a load. The question puts down a held strip and ends a
-  search, whatever the answer.
+- A capital `Y` or `N` is no answer to undoing a load. The question puts down a held strip and ends
+  a search, whatever the answer.
 - A Ctrl-R that finds the same board isn't a step to undo, so Ctrl-Z doesn't stop there to ask.
 - In a search for a strip, each word has to match within the scene's number, its set or one
   character's name. Case and accents are ignored, and an exact scene number comes first.
@@ -48,7 +48,8 @@ None.
   off. It can't rename or remove a locked day, add or remove that day's scenes, or move a strip
   or a day's name across it. It can change those scenes' sets, cast, lengths and notes.
 - Each edit is compared only with the board before it. A day's name that differs in more than case,
-  if only by an accent or the kind of apostrophe, is a new name, and can go on either side of a lock.
+  if only by an accent or the kind of apostrophe, is a new name, and can go on either side of a
+  lock.
 - Deleting a strip's line in the editor removes the scene, and the program names what was removed.
 - A scene is known only by its number, so one edit may renumber it and take it across a locked day.
   That removes one scene, which is named, and adds another.
@@ -57,7 +58,8 @@ None.
   or by Ctrl-R. It's never overwritten before it has been loaded. If it has gone, Ctrl-R says so
   and keeps the board, and the next change makes the file again.
 - A save lays the file out afresh. The `cast` lines go above the first day, each with its notes.
-- A `;;` line is the program's help, wherever it is and however it's spaced, if it has just the words
-  of a help line of this version or an earlier one. So a help line that's reworded becomes a note.
+- A `;;` line is the program's help, wherever it is and however it's spaced, if it has just the
+  words of a help line of this version or an earlier one. So a help line that's reworded becomes a
+  note.
 - Quitting with a board that can't be saved, or an edit that's still refused, exits with 1. A file
   that isn't a board also exits with 1, and Ctrl-C saves and exits with 130.

@@ -29,14 +29,15 @@ Page Up, Page Down, Home and End move the cursor further. Those keys, ← → an
 while you're typing a search or a day's name, so press Esc first.
 
 Undoing a Ctrl-R saves your old board over the one that was loaded, so Ctrl-Z asks first, each time.
-`y` goes on, and `n` or Esc leaves everything as it was. Until you answer, no other key does anything
-but Ctrl-Q and Ctrl-C, which quit with the loaded board.
+`y` goes on, and `n` or Esc leaves everything as it was. Until you answer, no other key does
+anything but Ctrl-Q and Ctrl-C, which quit with the loaded board.
 
 Strips have their customary colors: white for inside by day, yellow for outside by day, blue for
 inside at night and green for outside at night. A `*` marks one that has notes.
 
 A search for a strip or a day ignores case and accents, and takes ' ‘ and ’ for one another, so
-`o'brien` finds O’Brien. Other spellings don't match: `straße` doesn't find STRASSE, nor `coeur` Cœur.
+`o'brien` finds O’Brien. Other spellings don't match: `straße` doesn't find STRASSE, nor `coeur`
+Cœur.
 
 ## Naming a day
 A day, or the shelf, matches if its name has the letters of each word that you type, in order. The
@@ -72,8 +73,8 @@ The file and the editor show the same text. That's where you add days, scenes, c
     shelf
     25 | EXT. LIGHTHOUSE - NIGHT | | 1/8
 
-Notes on the whole board and on characters are shown only in the editor. A line of your own
-that begins with `;;`, like the help at the top of the file, is a note too, and is saved with `#`.
+Notes on the whole board and on characters are shown only in the editor. A line of your own that
+begins with `;;`, like the help at the top of the file, is a note too, and is saved with `#`.
 
 ## Work that couldn't be saved
 If the program ends with a board that it can't save, or an edit that's still refused, it prints that
@@ -121,7 +122,7 @@ redoing a change is also proved not to panic, for the first 2^63 changes, though
 - Undo is refused only at the first board, and redo only at the latest. No lock stops either. That
   Ctrl-Y redoes is only tested.
 - Unless an edit waits to be mended, Ctrl-Z asks if the next step to undo is a load, even one that
-  was redone, and otherwise undoes that step. No other key asks.
+  was redone, and otherwise undoes that step, and no other key asks.
 - No key undoes a load but a `y` to that question. While it waits, no other key changes the board,
   undo or redo, and only `n` and Esc end it. That it's shown, that `y` ends it, and that Ctrl-E
   doesn't open the editor meanwhile, are only tested.

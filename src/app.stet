@@ -286,6 +286,8 @@ pub fn App.load(edit self, take board: Board) {
 
 // Undoing a load saves over someone else's work, so that waits for a yes.
 pub fn App.undo_or_ask(edit self) {
+  claim identical(@history.versions(), (old @history).versions())
+
   if @history.would_undo_load() { @mode = :confirming_undo } else { @undo() }
 }
 
