@@ -1,7 +1,8 @@
 # Notes
 
 ## Open questions
-None.
+- Should undoing or redoing a move also say how the hold days changed? The ticket asks it of a move,
+  so for now only the arrows, sending and shelving do.
 
 ## What must always hold
 1. A day's page count is the exact sum of its strips' eighths.
@@ -16,6 +17,10 @@ None.
 8. Enter sends the strip to the day that the prompt shows, unless a lock refuses it.
 9. Undo never saves over a loaded board unless the user has just said yes to that.
 10. Every note that the user writes is still there after a save, below what it was about.
+11. The Day Out of Days, its totals and every `!` agree with the board after every change, undo,
+    redo and load.
+12. An away day never moves a strip, loosens a lock, or refuses a move, an edit or a load.
+13. Away days survive a save, and a file that an older version saved gains no notes.
 
 ## Other rules
 - The shelf has no date, so a move to it or from it crosses no day. Two moves, to the shelf and then
@@ -46,7 +51,8 @@ None.
   Shelf. A cast number needs no `cast` line. Strips above the first day are on the shelf.
 - An edit obeys the locks that the board had when the editor opened, even one that the edit takes
   off. It can't rename or remove a locked day, add or remove that day's scenes, or move a strip
-  or a day's name across it. It can change those scenes' sets, cast, lengths and notes.
+  or a day's name across it. It can change those scenes' sets, cast, lengths and notes, and who's
+  away on that day.
 - Each edit is compared only with the board before it. A day's name that differs in more than case,
   if only by an accent or the kind of apostrophe, is a new name, and can go on either side of a
   lock.
@@ -61,5 +67,21 @@ None.
 - A `;;` line is the program's help, wherever it is and however it's spaced, if it has just the
   words of a help line of this version or an earlier one. So a help line that's reworded becomes a
   note.
+- An `away` line's numbers are written like a strip's, with commas or spaces. A line with a `|` is
+  still a strip, even if its scene is called "away".
+- A strip that clashes and has notes shows `!` and then `*`. A day has a `!` only if a strip on it
+  clashes, and not just because someone is away.
+- A number that's repeated in a strip's cast counts once.
+- An arrow's move has no message of its own, so a change in hold days is all that it says.
+- The grid opens on its first row, at the cursor's day, or at the first day from the shelf. Its
+  arrows don't move the board's cursor. After an edit or a load, the same character and day stay
+  selected, or else their neighbors.
+- A question or a refused edit that comes up in the grid leaves the grid showing. Esc answers the
+  question, and doesn't also leave the grid.
+- Undoing or redoing an away day goes to that day's banner, and in the grid to its cell.
+- A cast number that's only in `away` lines loses its row when Space frees its last away day.
+  Ctrl-Z brings it back.
+- A heading in the grid takes at most half of the grid's height, and its later words are left out.
+- `--cast` prints names as they're written, even one that a spreadsheet would take for a formula.
 - Quitting with a board that can't be saved, or an edit that's still refused, exits with 1. A file
   that isn't a board also exits with 1, and Ctrl-C saves and exits with 130.
