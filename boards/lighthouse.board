@@ -1,4 +1,5 @@
 ;; Lines are:  cast NUMBER NAME,  day NAME,  locked day NAME,  shelf,
+;;             away CAST NUMBERS    for those who cannot work on that day,
 ;;             SCENE | SET | CAST NUMBERS | PAGES    for a strip, and
 ;;             # NOTE    for a note on the character, day or strip above it.
 # The Lighthouse, week one
@@ -20,6 +21,7 @@ day Tue 9 Mar
 19   | INT. LAMP ROOM - DAY                 | 1, 2, 4    | 3
 
 day Wed 10 Mar
+away 3
 1    | EXT. CLIFF PATH - DAY                | 1          | 2/8
 22   | EXT. CLIFF PATH - NIGHT              | 2, 4       | 1 1/8
 

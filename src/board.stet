@@ -1,6 +1,7 @@
 // The stripboard: its days, its scenes, and where each scene's strip sits.
 import idmap { Groups, Id, NamedIdMap }
 import unicode
+import ./number_set { NumberSet }
 import ./pages { Eighths }
 
 part arrow_lemmas, arrows, moves
@@ -17,7 +18,13 @@ pub fn Scene.cast_text(self, separator: Str) -> Text {
   @cast.map(number => "{number}").join(separator)
 }
 
-pub data Day { name: Text, is_locked: Bool = false, notes: List<Text> = [] }
+pub data Day {
+  name: Text,
+  is_locked: Bool = false,
+  // The cast numbers that can't work on this day.
+  away: NumberSet = NumberSet.new(),
+  notes: List<Text> = [],
+}
 
 pub data Character { name: Text, notes: List<Text> = [] }
 
@@ -128,6 +135,8 @@ pub fn Board.add_scene(edit self, take scene: Scene, place: Place) -> Id<Scene>?
 }
 
 pub fn Board.add_day_note(edit self, day: Id<Day>, note: Str) { @days.at(day).notes.push(note) }
+
+pub fn Board.add_away(edit self, day: Id<Day>, number: Int) { @days.at(day).away.add(number) }
 
 pub fn Board.add_scene_note(edit self, strip: Id<Scene>, note: Str) {
   @scenes.at(strip).notes.push(note)

@@ -10,6 +10,7 @@ const blank = ascii_set(" \t")
 // These lines are skipped, and written anew. Any other line with their mark is the user's note.
 const help = """
   ;; Lines are:  cast NUMBER NAME,  day NAME,  locked day NAME,  shelf,
+  ;;             away CAST NUMBERS    for those who cannot work on that day,
   ;;             SCENE | SET | CAST NUMBERS | PAGES    for a strip, and
   ;;             # NOTE    for a note on the character, day or strip above it.
   """
@@ -20,13 +21,15 @@ const retired_help = ";;             # NOTE    for a note on the day or strip ab
 const help_words: List<List<Text>> = "{help}\n{retired_help}".lines().map(line => words_of(line))
 
 pub table Problem      | message: Str {
-  unknown_line         | "expected cast, day, locked day, shelf, a strip or a # note"
+  unknown_line         | "expected cast, day, locked day, away, shelf, a strip or a # note"
   bad_strip            | "a strip is written as SCENE | SET | CAST NUMBERS | PAGES"
   no_scene_number      | "the strip has no scene number"
   bad_cast_numbers     | "cast numbers are written as 1, 2, 5"
   bad_length           | "a length is written as 2, 3/8 or 2 3/8"
   too_many_pages       | "the board has more pages than can be counted"
   bad_character        | "a character is written as cast NUMBER NAME"
+  bad_away             | "those who are away are written as away 1, 2, 5"
+  away_outside_day     | "an away line belongs among a day's lines"
   day_named_shelf      | "a day can't be named Shelf"
   repeated_scene       | "that scene is already on the board"
   repeated_day         | "another day has that name"
@@ -52,6 +55,7 @@ pub fn write(board: Board) -> Text {
       :day(id) => {
         day = board.days.at(id)
         out.add(if day.is_locked { "\nlocked day {day.name}\n" } else { "\nday {day.name}\n" })
+        write_away(edit out, day.away.numbers)
         write_notes(edit out, day.notes, "")
       }
       :shelf => {
@@ -64,6 +68,12 @@ pub fn write(board: Board) -> Text {
   }
 
   out
+}
+
+fn write_away(edit out: Text, numbers: [Int]) {
+  if not numbers.is_empty() {
+    out.add("away {numbers.map(number => "{number}").join(", ")}\n")
+  }
 }
 
 // The columns have fixed widths, so that one long set doesn't change every line of the file.
@@ -120,6 +130,7 @@ fn Reader.read_line(edit self, line: Str) {
       if second.lower_ascii() != "day" { fail Problem.unknown_line }
       @add_day(name, is_locked: true)
     }
+    "away" => @add_away(rest)
     "shelf" if rest.is_empty() => @enter(:shelf)
     else => fail Problem.unknown_line
   }
@@ -140,6 +151,14 @@ fn Reader.add_day(edit self, name: Str, is_locked: Bool) {
   if unicode.name_key(name) == "shelf" { fail Problem.day_named_shelf }
   day = @board.add_day(Day { name, is_locked }) else fail Problem.repeated_day
   @enter(:day(day))
+}
+
+fn Reader.add_away(edit self, written: Str) {
+  :day(day) = @place else fail Problem.away_outside_day
+  numbers = read_cast_numbers(written) else fail Problem.bad_away
+  if numbers.is_empty() { fail Problem.bad_away }
+  for number in numbers { @board.add_away(day, number) }
+  @subject = :place(@place)
 }
 
 fn Reader.add_strip(edit self, take scene: Scene) {
@@ -176,13 +195,15 @@ fn read_scene(line: Str) -> Scene {
   [number, set, cast_numbers, written_length] = fields else fail Problem.bad_strip
   if number.is_empty() { fail Problem.no_scene_number }
 
-  var cast = List<Int>()
-  for digits in cast_numbers.replace(",", " ").words() {
-    cast.push(digits.parse_digits(10) else fail Problem.bad_cast_numbers)
-  }
-
+  cast = read_cast_numbers(cast_numbers) else fail Problem.bad_cast_numbers
   length = pages.parse(written_length.words().list().join(" ")) else fail Problem.bad_length
   Scene { number, set, cast, length }
+}
+
+fn read_cast_numbers(written: Str) -> List<Int>? {
+  var numbers = List<Int>()
+  for digits in written.replace(",", " ").words() { numbers.push(try digits.parse_digits(10)) }
+  numbers
 }
 
 // Splits a trimmed line into its first word and the rest.

@@ -12,6 +12,8 @@ const tidy = """
   3    | EXT. PIER - NIGHT                    |            | 1/8
 
   locked day Tue
+  away 2, 9
+  # Rain
 
   shelf
   # Second unit?
@@ -54,6 +56,13 @@ test "a bad line is named" {
     ("2 | Hall | | 1152921504606846975 7/8", :too_many_pages),
     ("cast Mara", :bad_character),
     ("cast 2", :bad_character),
+    ("away", :bad_away),
+    ("away ,", :bad_away),
+    ("away Mara", :bad_away),
+    ("away 1, Mara", :bad_away),
+    ("away -1", :bad_away),
+    ("away 1 # wedding", :bad_away),
+    ("away 99999999999999999999", :bad_away),
     ("day SHELF", :day_named_shelf),
     ("1a | Yard | | 1", :repeated_scene),
     ("locked day mon", :repeated_day),
@@ -65,12 +74,35 @@ test "a bad line is named" {
   }
 }
 
-type Line = cast(u8, Text) | day(Bool, Text) | shelf | strip(Text, Text, List<u8>, u16) | note(Text)
+test "an away line has to be in a day" {
+  (text, number) = each(("away 1\nday Mon", 1), ("day Mon\nshelf\naway 1", 3))
+  expect read(text) fails BadLine { number, problem: :away_outside_day }
+}
+
+test "a day's away lines are saved as one below its heading, and their notes are the day's" {
+  loose = "day Mon\n# First\nAWAY 10 2\n1|Hall||1\naway 3,2, 03\n# Second\n2|Yard||1\nday Tue"
+  plain = "day Mon\naway 2, 3, 10\n# First\n# Second\n1    | Hall"
+  expect write(read(loose)).contains(plain) and write(read(loose)).count("\naway") == 1
+  expect read(loose).sections()[0].strips.size == 2
+}
+
+test "a scene may still be called away" {
+  expect read("day Mon\naway 1 | Hall | | 1").find_scene("away 1") is not none
+}
+
+type Line =
+  | cast(u8, Text)
+  | day(Bool, Text)
+  | away(List<u8>)
+  | shelf
+  | strip(Text, Text, List<u8>, u16)
+  | note(Text)
 
 fn Line.written(self) -> Text {
   match self {
     :cast(number, name) => "cast {number} {name}"
     :day(is_locked, name) => if is_locked { "locked day {name}" } else { "day {name}" }
+    :away(cast) => "away {cast.map(one => "{one}").join(",")}"
     :shelf => "shelf"
     :strip(number, set, cast, length) =>
       "{number}|{set}|{cast.map(one => "{one}").join(",")}|{length / 8} {length % 8}/8"
@@ -99,9 +131,10 @@ test "any board that can be read survives being written" (lines: List<Line>) {
 }
 
 type Spot = Int where 0 <= it < 3
+type HelpLine = Int where 0 <= it < 4
 type Subjects = List<(Heading, List<Remark>)> where it.size <= 8
 type Heading = cast(Spot) | day(Spot) | shelf | strip(Spot)
-type Remark = note(Mark, Wording) | gap | help(Spot) | first_help(Spot)
+type Remark = note(Mark, Wording) | gap | help(HelpLine) | first_help(Spot)
 
 table Mark   | text: Str {
   hash       | "# "
@@ -113,6 +146,7 @@ table Wording  | text: Str {
   plain        | "Needs a wig"
   like_a_cast  | "cast 7 Zoë"
   like_a_day   | "day Fri"
+  like_away    | "away 1"
   like_a_strip | "7 | Hall | | 1"
   indented     | "  and boots"
   like_help    | "Lines are: to be learned by Friday"
@@ -124,6 +158,13 @@ const first_help = """
   ;; Lines are:  cast NUMBER NAME,  day NAME,  locked day NAME,  shelf,
   ;;             SCENE | SET | CAST NUMBERS | PAGES    for a strip, and
   ;;             # NOTE    for a note on the day or strip above it.
+  """
+
+// Files that were saved before there were away days begin with this.
+const second_help = """
+  ;; Lines are:  cast NUMBER NAME,  day NAME,  locked day NAME,  shelf,
+  ;;             SCENE | SET | CAST NUMBERS | PAGES    for a strip, and
+  ;;             # NOTE    for a note on the character, day or strip above it.
   """
 
 fn Heading.written(self) -> Text {
@@ -179,7 +220,7 @@ test "every note is saved in its order, below the line that it was written under
 
 test "the help never becomes a note, even if an editor has changed its spacing" {
   (from, to) = each((" ", " "), ("\n", " \r\n"), ("    ", "\t"), (";;", "  ;;"))
-  saved = "\u{feff}{each(help, first_help).replace(from, to)}\n{tidy}"
+  saved = "\u{feff}{each(help, first_help, second_help).replace(from, to)}\n{tidy}"
   expect write(read(saved)) == "{help}\n{tidy}"
 }
 

@@ -67,3 +67,23 @@ pub const second_draft = """
   shelf
 
   """
+
+// Elias is away on Tuesday, Thursday is a day off, and cast 7 has no name.
+pub const cast_week = """
+  cast 1 Mara
+  cast 2 Elias
+  cast 3 Zoë
+  day Mon
+  1 | INT. KITCHEN - DAY | 1, 2 | 1
+  day Tue
+  away 2
+  2 | EXT. PIER - DAY | 1 | 2/8
+  day Wed, late
+  3 | INT. BAR - NIGHT | 7 | 2
+  day Thu
+  locked day Fri
+  4 | EXT. CLIFF - DAY | 1, 2 | 3/8
+  shelf
+  5 | EXT. BOAT - DAY | 2, 3 | 1
+
+  """

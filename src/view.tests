@@ -286,7 +286,7 @@ test "an edit with a mistake is kept until it's mended" {
   var screen = week_screen()
   _ = screen.press(lock)
   shown = screen.edit_text(open_editor, "7/8\n", "7/9\n# Check the tide\n")
-  expect shown.contains("Line 11: a length is written as") and shown.contains("| 7/9")
+  expect shown.contains("Line 12: a length is written as") and shown.contains("| 7/9")
 
   _ = screen.press(undo + lock + delete + escape + "x")
   expect screen.outline() == "Mon!: 1 12; Tue: 2; Wed!: 3; Thu:; Shelf: 21"
@@ -634,4 +634,27 @@ test "one edit may renumber a scene and take it across a locked day, and names t
   screen.app.accept_edit(samples.text_of("Mon:; Tue!:; Wed: 2"))
   expect screen.press("").contains("Removed 1 scene (^Z to undo): 1")
   expect screen.outline() == "Mon:; Tue!:; Wed: 2; Shelf:"
+}
+
+fn cast_screen() -> Screen { Screen.new(board_text.read(samples.cast_week)) }
+
+test "an edit with a bad away line is refused, with that line's number" {
+  (from, to) = each(
+    ("day Mon\n", "day Mon\naway\n"),
+    ("day Mon\n", "day Mon\naway Mara\n"),
+    ("\nshelf\n", "\nshelf\naway 1\n"),
+    ("day Mon\n", "away 1\nday Mon\n"),
+  )
+  var screen = cast_screen()
+  shown = screen.edit_text(open_editor, from, to)
+  lines = screen.app.text_to_edit().lines()
+  at = lines.find_where(line => line.starts_with("away") and line != "away 2")
+    else panic("it's kept")
+  expect shown.contains("Line {at + 1}: ") and screen.app.history.revision == 0
+}
+
+test "an edit may say who's away on a locked day, even someone who works then" {
+  var screen = cast_screen()
+  expect screen.edit_text(open_editor, "day Fri\n", "day Fri\naway 1\n").contains("is updated.")
+  expect screen.app.text_to_edit().contains("locked day Fri\naway 1\n4 ")
 }

@@ -1,0 +1,27 @@
+// A set of numbers that's kept in order, so that two with the same members are the same value.
+
+pub type NumberSet { pub readonly numbers: List<Int> = [] }
+  claim every i in 0..@numbers.size {
+    every j in 0..i { @numbers[j] < @numbers[i] }
+  }
+
+pub fn NumberSet.new() -> NumberSet { NumberSet {} }
+
+pub fn NumberSet.count_below(self, number: Int) -> Size {
+  @numbers.partition_point(member => member < number)
+}
+
+pub fn NumberSet.has(self, number: Int) -> Bool {
+  claim result == @numbers.has(number)
+
+  @numbers.get(@count_below(number)) == number
+}
+
+pub fn NumberSet.add(edit self, number: Int) {
+  claim every other: Int {
+    @numbers.has(other) == (other == number or (old @numbers).has(other))
+  }
+
+  at = @count_below(number)
+  if @numbers.get(at) != number { @numbers.insert(at, number) }
+}
