@@ -113,6 +113,28 @@ pub fn Board.name_of(self, place: Place) -> Str {
   }
 }
 
+pub fn Board.character_name(self, number: Int) -> Text {
+  @characters.get(number)?.name else "cast {number}"
+}
+
+// Returns those of a strip's cast who are away in a place, in number order.
+pub fn Board.clashes(self, strip: Id<Scene>, place: Place) -> List<Int> {
+  claim every number: Int {
+    result.has(number) == (@scenes.at(strip).cast.has(number) and @is_away(number, place))
+  }
+
+  var away = NumberSet.new()
+  for number in @scenes.at(strip).cast {
+    if @is_away(number, place) { away.add(number) }
+  }
+
+  away.numbers
+}
+
+pub fn Board.is_away(self, number: Int, place: Place) -> Bool {
+  place is :day(day) and @days.at(day).away.has(number)
+}
+
 pub fn Board.find_day(self, name: Str) -> Id<Day>? { @days.find(unicode.name_key(name)) }
 
 pub fn Board.find_scene(self, number: Str) -> Id<Scene>? { @scenes.find(unicode.name_key(number)) }

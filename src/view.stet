@@ -15,6 +15,7 @@ const min_columns_for_day_list = 72
 const number_columns = 4
 const max_cast_columns = 20
 const length_columns = 6
+const max_away_lines = 8
 
 const muted = Style { dim: true }
 const warning = Style { color: :red, bold: true }
@@ -109,11 +110,20 @@ fn is_locked(board: Board, place: Place) -> Bool {
   place is :day(day) and board.days.at(day).is_locked
 }
 
+fn has_clash(board: Board, section: Section) -> Bool {
+  section.place is :day(day)
+    and not board.days.at(day).away.numbers.is_empty()
+    and section.strips.any(strip => not board.clashes(strip, section.place).is_empty())
+}
+
 fn banner_line(board: Board, section: Section) -> Line {
   has_lock = is_locked(board, section.place)
   background: u8 = if has_lock { 88 } else if section.place is :shelf { 240 } else { 235 }
+  name = "━━ {board.name_of(section.place)}"
+  (left, suffix) = if has_clash(board, section) { (name, " ! ━━") } else { ("{name} ━━", "") }
   Line {
-    left: "━━ {board.name_of(section.place)} ━━",
+    left,
+    suffix,
     right: "{if has_lock { "LOCKED  " } else { "" }}{pages.text(section.total)} pg",
     style: Style { color: :numbered(231), background: :numbered(background), bold: true },
   }
@@ -125,10 +135,11 @@ fn strip_line(app: App, strip: Id<Scene>, columns: Size) -> Line {
   cast = fitted(scene.cast_text(","), min(columns / 6, max_cast_columns))
   is_match = app.mode is :finding(strips) and strips.matches.has(strip)
   paper = Style { color: :numbered(16), background: :numbered(strip_color(scene.set)) }
+  is_clash = not app.board().clashes(strip, app.board().place_of(strip)).is_empty()
   Line {
     mark: if is_match { "•" } else { " " },
     left: "{number} {scene.set}",
-    suffix: if scene.notes.is_empty() { "" } else { " *" },
+    suffix: "{if is_clash { " !" } else { "" }}{if scene.notes.is_empty() { "" } else { " *" }}",
     right: "{cast} {pages.text(scene.length).pad_start(length_columns)}",
     style: if app.mode is :finding(_) and not is_match { muted } else { paper },
   }
@@ -173,6 +184,7 @@ fn day_line(board: Board, section: Section) -> Line {
   has_lock = is_locked(board, section.place)
   Line {
     left: board.name_of(section.place),
+    suffix: if has_clash(board, section) { " !" } else { "" },
     right: "{if has_lock { "lock " } else { "" }}{pages.text(section.total)}",
     style: Style { color: if has_lock { :red } else { :usual } },
   }
@@ -185,20 +197,36 @@ fn details(app: App) {
   summary = "{board.name_of(section.place)}: {section.strips.size.with_noun("strip", "strips")}, "
     + "{pages.text(section.total)} pg"
   match app.selected() {
-    :banner(:day(day)) => detail_lines(summary, board.days.at(day).notes)
-    :banner(:shelf) => detail_lines(summary, board.shelf_notes)
+    :banner(:day(day)) => {
+      away = away_sentence(board, board.days.at(day).away.numbers)
+      detail_lines(summary, away, board.days.at(day).notes)
+    }
+    :banner(:shelf) => detail_lines(summary, none, board.shelf_notes)
     :strip(strip) => {
       scene = board.scenes.at(strip)
-      names = scene.cast.map(number => board.characters.get(number)?.name else "cast {number}")
+      names = scene.cast.map(number => board.character_name(number))
       with_cast = if names.is_empty() { "" } else { " with {names.join(", ")}" }
-      detail_lines("{summary} · Scene {scene.number}{with_cast}", scene.notes)
+      away = away_sentence(board, board.clashes(strip, section.place))
+      detail_lines("{summary} · Scene {scene.number}{with_cast}", away, scene.notes)
     }
   }
 }
 
-fn detail_lines(summary: Str, notes: [Text]) {
+fn away_sentence(board: Board, numbers: [Int]) -> Text? {
+  if numbers.is_empty() { return none }
+  "Away: {numbers.map(number => board.character_name(number)).join(", ")}."
+}
+
+// Notes that don't fit are cut, but the names of those who are away go on to further lines.
+fn detail_lines(summary: Str, away: Text?, notes: [Text]) {
   ui.label(summary)
-  ui.label(notes.join(" "), style: Style { italic: true })
+  style = Style { italic: true }
+  names = away else return ui.label(notes.join(" "), style: style)
+  line = "{names} {notes.join(" ")}".trim_end()
+  ui.with_size(height: :fit, (columns, _) => {
+    if tui.display_width(names) < columns { return ui.label(line, style: style) }
+    ui.column(height: :at_most(max_away_lines), () => ui.text(line, style: style))
+  })
 }
 
 fn status_line(app: App) {
@@ -219,15 +247,33 @@ fn prompt(app: App) {
     :browsing => ui.label("Type to find a scene number, a set or a character.", style: muted)
     :finding(strips) => search_line("Find", strips, "")
     :holding(_) => ui.label("Type a day's name to send the strip there.", style: muted)
-    :sending(_, places) => {
-      destination = places.chosen().map(place => "→ {app.board().name_of(place)}")
-      search_line("Send to", places, destination else "")
-    }
+    :sending(strip, places) => send_prompt(app.board(), strip, places)
     :mending(_) => ui.label("")
     :confirming_undo =>
       warning_lines("Undoing this saves your old board over the one that was loaded. Go on? (y/n)")
   }
 }
+
+fn send_prompt(board: Board, strip: Id<Scene>, places: Search<Place>) {
+  place = places.chosen() else return search_line("Send to", places, "")
+  chosen = "→ {board.name_of(place)}"
+  away = away_sentence(board, board.clashes(strip, place))
+    else return search_line("Send to", places, chosen)
+
+  // If the warning has no room on the prompt's line, it goes below, so that neither is cut.
+  whole = "Send to: {places.typed}_  {match_count(places)}  {chosen}  {away}"
+  ui.with_size(height: :fit, (columns, _) => {
+    fits = tui.display_width(whole) <= columns
+    ui.row(gap: 2, () => {
+      search_line("Send to", places, chosen)
+      if fits { ui.label(away, style: warning) }
+    })
+
+    if not fits { warning_lines(away) }
+  })
+}
+
+fn match_count<T>(found: Search<T>) -> Text { "{found.at + 1} of {found.matches.size}" }
 
 fn search_line<T>(title: Str, found: Search<T>, chosen: Str) {
   ui.row(gap: 2, () => {
@@ -235,7 +281,7 @@ fn search_line<T>(title: Str, found: Search<T>, chosen: Str) {
     if found.matches.is_empty() {
       ui.label("no match", style: warning)
     } else {
-      ui.label("{found.at + 1} of {found.matches.size}")
+      ui.label(match_count(found))
       ui.label(chosen, style: Style { color: :cyan, bold: true })
     }
   })
