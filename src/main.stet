@@ -1,4 +1,4 @@
-// stripboard FILE
+// stripboard [--cast] FILE
 //
 // Shows the board that's in FILE until the user quits, and saves each change there.
 import cli
@@ -11,10 +11,14 @@ import extra/term_ui as ui
 import ./app { App }
 import ./board_file { BoardFile }
 import ./board_text
+import ./grid_csv
 import ./view
 
 // Plans a film shoot on the stripboard in FILE, which is saved as it changes.
-data Options { file: cli.File }
+data Options {
+  cast: Bool,  // print the Day Out of Days as CSV, and change nothing
+  file: cli.File,
+}
 
 Options is cli.Cli { file as "FILE" }
 
@@ -154,6 +158,20 @@ fn rescue_unsaved_work(app: App) -> Bool {
   not work.is_empty()
 }
 
+fn print_cast(path: Path) -> u8 {
+  claim never uses files except [files.read]
+
+  (_, board) = board_file.open(path) catch e {
+    return io.report(1, "stripboard: can't read the board: {e}")
+  }
+
+  io.with_stdout(add => grid_csv.write(board, add)) catch e {
+    return io.report(1, "stripboard: can't print the grid: {e}")
+  }
+
+  0
+}
+
 fn main() -> u8 {
   // The only way to write the board's file is the one that looks for someone else's save.
   claim never uses files except [
@@ -166,6 +184,8 @@ fn main() -> u8 {
 
   options = cli.read<Options>("stripboard") catch e { return cli.report(e) }
   path = options.file.path()
+  if options.cast { return print_cast(path) }
+
   (file, board) = board_file.open_or_start(path) catch e {
     return io.report(1, "stripboard: can't read the board: {e}")
   }
