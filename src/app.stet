@@ -2,6 +2,7 @@
 import idmap { Id }
 import ./board { Board, Day, Direction, Move, Place, Scene, Slot }
 import ./board_text
+import ./grid { Grid }
 import ./history { Change, History }
 import ./layout { Layout, Row }
 import ./rewrite
@@ -77,6 +78,8 @@ pub fn App.new(take board: Board) -> App {
 }
 
 pub fn App.board(self) -> read Board { @history.board }
+
+pub fn App.grid(self) -> Grid { Grid.of(@board(), @layout.sections) }
 
 pub fn App.selected(self) -> Row { @layout.rows[@cursor] }
 
@@ -160,24 +163,25 @@ pub fn App.send(edit self, strip: Id<Scene>, to: Place) {
   claim @has_sent(old self, strip, to)
 
   scene = "Scene {@board().scenes.at(strip).number}"
+  place = "{@board().name_of(to)}"
   if @board().place_of(strip) == to {
-    @notice = :news("{scene} is already on {@board().name_of(to)}.")
-  } else if @try_move(@board().move_to_end(strip, to)) {
-    @notice = :news("{scene} is now on {@board().name_of(to)}.")
-  } else {
+    @notice = :news("{scene} is already on {place}.")
+  } else if not @try_move(@board().move_to_end(strip, to), "{scene} is now on {place}.") {
     return
   }
 
   @browse()
 }
 
-fn App.try_move(edit self, move: Move) -> Bool {
+// If the move is made, the user is told `news`, and of any change in the hold days.
+fn App.try_move(edit self, move: Move, news: Str = "") -> Bool {
   claim every slot: Slot {
     if (old @history.board).aims_at(move, move.strip, slot) {
       @has_moved(old self, move.strip, slot)
     }
   }
 
+  holds_before = @grid().all_hold_days()
   @history.move(move) catch locked {
     name = @board().name_of(:day(locked.day))
     @notice = :warning("{name} is locked: no strip moves into, out of or across it.")
@@ -194,7 +198,16 @@ fn App.try_move(edit self, move: Move) -> Bool {
 
   @layout = Layout.of(@history.board)
   @select(:strip(move.strip))
+  @notice = move_notice(news, holds_before, @grid().all_hold_days())
   true
+}
+
+fn move_notice(news: Str, holds_before: Int, holds_after: Int) -> Notice {
+  if holds_before != holds_after {
+    return :news("{news} Hold days: {holds_before} → {holds_after}.".trim_start())
+  }
+
+  if news.is_empty() { :nothing } else { :news(news) }
 }
 
 pub fn App.toggle_lock(edit self) {

@@ -232,13 +232,15 @@ fn detail_lines(summary: Str, away: Text?, notes: [Text]) {
 fn status_line(app: App) {
   match app.notice {
     :nothing => prompt(app)
-    :news(text) => ui.label(text, style: Style { color: :green })
+    :news(text) => message_lines(text, Style { color: :green })
     :warning(text) => warning_lines(text)
   }
 }
 
-fn warning_lines(text: Str) {
-  ui.column(height: :at_most(3), () => ui.text(text, style: warning))
+fn warning_lines(text: Str) { message_lines(text, warning) }
+
+fn message_lines(text: Str, style: Style) {
+  ui.column(height: :at_most(3), () => ui.text(text, style: style))
 }
 
 fn prompt(app: App) {

@@ -1,5 +1,6 @@
 // A Session runs the view with no terminal.
 import ./board_text
+import ./grid_model
 import ./samples { board_of, outline_of }
 
 const up = "\x1b[A"
@@ -717,4 +718,40 @@ test "everyone who's away is named, even if that takes more than a line" {
   warned = screen.press(enter + "day")
   expect warned.contains("→ {day}") and warned.contains("Away: cast 1,") and warned.contains("20.")
   expect screen.press(escape + escape + up + up).contains("cast 20.")
+}
+
+test "a move says how it changed the hold days, if it did" {
+  var screen = cast_screen()
+  expect not screen.press("5" + enter + "tue" + enter).contains("Hold")
+  shown = screen.press(undo + "5" + enter + "thu" + enter)
+  expect shown.contains("Scene 5 is now on Thu. Hold days: 2 → 3.")
+  expect screen.press(undo + "3" + escape + delete).contains("on Shelf. Hold days: 2 → 0.")
+}
+
+test "an arrow says how it changed the hold days, and a move that's refused doesn't" {
+  var screen = cast_screen()
+  expect screen.press("3" + enter + left).contains("\nHold days: 2 → 0.")
+  expect screen.press(up).contains("Type a day's name")
+  expect screen.press(right).contains("\nHold days: 0 → 2.")
+  expect not screen.press(right + right).contains("Hold")
+}
+
+test "a day's long name doesn't hide the change in hold days" {
+  day = "Thu 25 Mar, second unit at the harbor and then the cliff"
+  var screen = Screen.new(board_text.read(samples.cast_week.replace("Thu", day)))
+  shown = screen.press("5" + enter + "thu" + enter)
+  expect shown.words().list().join(" ").contains("Hold days: 2 → 3.")
+}
+
+test "whatever is moved, the hold days that are announced are a plain model's" (
+  moves: List<(SceneNumber, Gesture)>,
+) {
+  var screen = cast_screen()
+  for (number, gesture) in moves.first_items(20) {
+    before = grid_model.hold_days_of(screen.app.board())
+    shown = screen.press("{escape}{escape}{number}{gesture.keys}")
+    after = grid_model.hold_days_of(screen.app.board())
+    expect shown.contains("Hold days") == (before != after)
+    expect before == after or shown.contains("Hold days: {before} → {after}.")
+  }
 }
