@@ -3,6 +3,7 @@ import idmap { Id }
 import ./board { Board, Day, Direction, Move, Place, Scene, Slot }
 import ./board_text
 import ./grid { Grid }
+import ./grid_cursor { GridCursor }
 import ./history { Change, History }
 import ./layout { Layout, Row }
 import ./rewrite
@@ -30,6 +31,9 @@ pub type App {
   // A position in the layout's rows.
   pub readonly cursor: Size,
   pub readonly mode: Mode = :browsing,
+  // There's one while the Day Out of Days is shown in place of the board. That isn't a mode, since
+  // it stays behind a question or a draft.
+  pub readonly grid_cursor: GridCursor? = none,
   // What came of the last key.
   pub notice: Notice = :nothing,
   // Stays on the screen until a save succeeds.
@@ -136,6 +140,22 @@ pub fn App.pick_up(edit self) {
 
 // Puts down the strip that's held, ends a search where it is, discards a draft or answers no.
 pub fn App.browse(edit self) { @mode = :browsing }
+
+pub fn App.open_grid(edit self) {
+  place = @selected_place()
+  column = if place is :shelf { 0 } else { @board().position_of(place) }
+  @browse()
+  @grid_cursor = GridCursor.at(@board(), @grid(), 0, column)
+}
+
+pub fn App.close_grid(edit self) { @grid_cursor = none }
+
+pub fn App.move_in_grid(edit self, rows: Int, days: Int) {
+  cursor = @grid_cursor else return
+  grid = @grid()
+  (row, column) = (cursor.row_in(grid) + rows, cursor.column_in(@board()) + days)
+  @grid_cursor = GridCursor.at(@board(), grid, row, column)
+}
 
 pub fn App.step(edit self, strip: Id<Scene>, direction: Direction) {
   claim @has_stepped(old self, strip, direction)

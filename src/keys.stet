@@ -10,7 +10,9 @@ const rows_per_jump = 10
 
 pub fn help(app: App) -> Str {
   match app.mode {
-    :browsing => "Enter pick up  Del shelve  ^K lock  ^E edit  ^Z undo  ^Y redo  ^Q quit"
+    :browsing if app.grid_cursor is not none =>
+      "Esc or ^O board  ^E edit  ^Z undo  ^Y redo  ^Q quit"
+    :browsing => "Enter pick up  Del shelve  ^K lock  ^O cast  ^E edit  ^Z undo  ^Y redo  ^Q quit"
     :finding(_) => "↑↓ other matches  Enter pick up  Esc stop here"
     :holding(_) => "↑↓ move  ←→ move a day  Enter put down  Del shelve  ^Z undo"
     :sending(_, _) => "↑↓ other matches  Enter send  Esc back"
@@ -89,6 +91,7 @@ pub fn handle(edit app: App, event: Event) -> Bool {
   if mods is :ctrl and key is :char(letter) { return run_command(edit app, letter) }
 
   match app.mode {
+    :browsing if app.grid_cursor is not none => while_in_grid(edit app, key)
     :browsing => while_browsing(edit app, key)
     :finding(strips) => while_finding(edit app, strips, key)
     :holding(strip) => while_holding(edit app, strip, key)
@@ -102,13 +105,16 @@ pub fn handle(edit app: App, event: Event) -> Bool {
 
 fn run_command(edit app: App, letter: Char) -> Bool {
   is_mending = app.mode is :mending(_)
+  is_in_grid = app.grid_cursor is not none
   match letter {
     'c' => return false
     'q' => ui.quit()
     _ if app.mode is :confirming_undo => {}
     'e' => ui.hand_over()
     'd' if is_mending => app.browse()
-    'k' | 'z' | 'y' | 'r' if is_mending => {}
+    'k' | 'z' | 'y' | 'r' | 'o' if is_mending => {}
+    'o' => if is_in_grid { app.close_grid() } else { app.open_grid() }
+    'k' if is_in_grid => {}
     'k' => app.toggle_lock()
     'z' => app.undo_or_ask()
     'y' => app.redo()
@@ -131,6 +137,17 @@ fn while_browsing(edit app: App, key: Key) {
     :right => app.jump_days(1)
     :enter => app.pick_up()
     :delete => app.shelve()
+    else => {}
+  }
+}
+
+fn while_in_grid(edit app: App, key: Key) {
+  match key {
+    :up => app.move_in_grid(-1, 0)
+    :down => app.move_in_grid(1, 0)
+    :left => app.move_in_grid(0, -1)
+    :right => app.move_in_grid(0, 1)
+    :escape => app.close_grid()
     else => {}
   }
 }

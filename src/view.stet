@@ -6,9 +6,13 @@ import extra/term_ui as ui
 import extra/tui { Frame, Style }
 import ./app { App }
 import ./board { Board, Place, Scene, Section }
+import ./grid { CastRow, Grid, total_titles }
+import ./grid_cursor { GridCursor }
 import ./keys
 import ./pages
 import ./search { Search }
+
+part grid_view
 
 const day_list_columns = 24
 const min_columns_for_day_list = 72
@@ -23,16 +27,7 @@ const warning = Style { color: :red, bold: true }
 // This runs again after every key, so it changes the state only inside a handler.
 pub fn show(edit app: App) {
   ui.intercept_keys(event => keys.handle(edit app, event))
-  ui.with_size((columns, rows) => ui.row(height: :fill, () => {
-    ui.column(width: :fill, () => strip_lists(app, rows))
-    if columns >= min_columns_for_day_list {
-      ui.separator()
-      ui.canvas(width: :fixed(day_list_columns), (edit frame) => draw_day_list(edit frame, app))
-    }
-  }))
-
-  ui.separator()
-  details(app)
+  if app.grid_cursor is some(cursor) { grid_screen(app, cursor) } else { board_screen(app) }
   if app.save_problem is some(problem) { ui.label(problem, style: warning) }
   status_line(app)
   ui.label(keys.help(app), style: muted)
@@ -43,6 +38,19 @@ pub fn show(edit app: App) {
       ui.text(keys.help(app), style: muted)
     })
   }
+}
+
+fn board_screen(app: App) {
+  ui.with_size((columns, rows) => ui.row(height: :fill, () => {
+    ui.column(width: :fill, () => strip_lists(app, rows))
+    if columns >= min_columns_for_day_list {
+      ui.separator()
+      ui.canvas(width: :fixed(day_list_columns), (edit frame) => draw_day_list(edit frame, app))
+    }
+  }))
+
+  ui.separator()
+  details(app)
 }
 
 fn strip_lists(app: App, rows: Size) {
@@ -246,6 +254,7 @@ fn message_lines(text: Str, style: Style) {
 fn prompt(app: App) {
   match app.mode {
     :browsing if app.board().order.is_empty() => ui.label("Press ^E to write in days and scenes.")
+    :browsing if app.grid_cursor is not none => ui.label("The arrows select a cell.", style: muted)
     :browsing => ui.label("Type to find a scene number, a set or a character.", style: muted)
     :finding(strips) => search_line("Find", strips, "")
     :holding(_) => ui.label("Type a day's name to send the strip there.", style: muted)
