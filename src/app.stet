@@ -157,6 +157,20 @@ pub fn App.move_in_grid(edit self, rows: Int, days: Int) {
   @grid_cursor = GridCursor.at(@board(), grid, row, column)
 }
 
+// Makes the grid's selected character away on its selected day, or free again.
+pub fn App.toggle_away(edit self) {
+  cursor = @grid_cursor else return
+  grid = @grid()
+  place = @board().place_at(cursor.column_in(@board()))
+  (some(number), :day(day)) = (grid.rows.get(cursor.row_in(grid))?.number, place) else {
+    @notice = :warning("Press ^E to write in days and cast.")
+    return
+  }
+
+  @history.toggle_away(day, number)
+  @notice = :news(@describe_away(day, number))
+}
+
 pub fn App.step(edit self, strip: Id<Scene>, direction: Direction) {
   claim @has_stepped(old self, strip, direction)
 
@@ -366,6 +380,11 @@ fn App.show_replayed(edit self, verb: Str, change: Change, bookmark: Bookmark) {
       @select(:banner(:day(day)))
       @notice = :news("{verb}. {@describe_lock(day)}")
     }
+    :set_away(day, number, _) => {
+      @select(:banner(:day(day)))
+      if @grid_cursor is not none { @grid_cursor = GridCursor(@board(), number, day) }
+      @notice = :news("{verb}. {@describe_away(day, number)}")
+    }
     :replace(_, _) => {
       @show_new_board(bookmark)
       @notice = :news("{verb}. The whole board was replaced.")
@@ -384,6 +403,11 @@ fn App.show_replayed(edit self, verb: Str, change: Change, bookmark: Bookmark) {
 fn App.describe_lock(self, id: Id<Day>) -> Text {
   day = @board().days.at(id)
   if day.is_locked { "{day.name} is locked." } else { "{day.name} is unlocked." }
+}
+
+fn App.describe_away(self, day: Id<Day>, number: Int) -> Text {
+  state = if @board().is_away(number, :day(day)) { "away" } else { "free" }
+  "{@board().character_name(number)} is {state} on {@board().days.at(day).name}."
 }
 
 // Where the cursor is, in terms that still mean something on a board with other ids.

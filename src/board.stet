@@ -4,7 +4,7 @@ import unicode
 import ./number_set { NumberSet }
 import ./pages { Eighths }
 
-part arrow_lemmas, arrows, moves
+part arrow_lemmas, arrows, away, moves
 
 pub data Scene {
   number: Text,
@@ -117,24 +117,6 @@ pub fn Board.character_name(self, number: Int) -> Text {
   @characters.get(number)?.name else "cast {number}"
 }
 
-// Returns those of a strip's cast who are away in a place, in number order.
-pub fn Board.clashes(self, strip: Id<Scene>, place: Place) -> List<Int> {
-  claim every number: Int {
-    result.has(number) == (@scenes.at(strip).cast.has(number) and @is_away(number, place))
-  }
-
-  var away = NumberSet.new()
-  for number in @scenes.at(strip).cast {
-    if @is_away(number, place) { away.add(number) }
-  }
-
-  away.numbers
-}
-
-pub fn Board.is_away(self, number: Int, place: Place) -> Bool {
-  place is :day(day) and @days.at(day).away.has(number)
-}
-
 pub fn Board.find_day(self, name: Str) -> Id<Day>? { @days.find(unicode.name_key(name)) }
 
 pub fn Board.find_scene(self, number: Str) -> Id<Scene>? { @scenes.find(unicode.name_key(number)) }
@@ -157,8 +139,6 @@ pub fn Board.add_scene(edit self, take scene: Scene, place: Place) -> Id<Scene>?
 }
 
 pub fn Board.add_day_note(edit self, day: Id<Day>, note: Str) { @days.at(day).notes.push(note) }
-
-pub fn Board.add_away(edit self, day: Id<Day>, number: Int) { @days.at(day).away.add(number) }
 
 pub fn Board.add_scene_note(edit self, strip: Id<Scene>, note: Str) {
   @scenes.at(strip).notes.push(note)

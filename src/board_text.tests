@@ -1,3 +1,5 @@
+import ./samples { second_help }
+
 const tidy = """
   # The Lighthouse
   cast 1 Mara
@@ -158,13 +160,6 @@ const first_help = """
   ;; Lines are:  cast NUMBER NAME,  day NAME,  locked day NAME,  shelf,
   ;;             SCENE | SET | CAST NUMBERS | PAGES    for a strip, and
   ;;             # NOTE    for a note on the day or strip above it.
-  """
-
-// Files that were saved before there were away days begin with this.
-const second_help = """
-  ;; Lines are:  cast NUMBER NAME,  day NAME,  locked day NAME,  shelf,
-  ;;             SCENE | SET | CAST NUMBERS | PAGES    for a strip, and
-  ;;             # NOTE    for a note on the character, day or strip above it.
   """
 
 fn Heading.written(self) -> Text {

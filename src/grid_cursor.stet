@@ -1,10 +1,15 @@
 // The cell that's selected in the Day Out of Days.
-import ./board { Board }
+import idmap { Id }
+import ./board { Board, Day }
 import ./grid { Grid }
 
 // A change may add or remove rows and columns, so the cell is known by its cast number and its
 // day's name. `column` is where that day was, in case it has been renamed or removed.
 pub type GridCursor { number: Int, day_name: Text, column: Size }
+
+pub fn GridCursor.new(board: Board, number: Int, day: Id<Day>) -> GridCursor {
+  GridCursor { number, day_name: board.days.at(day).name, column: board.position_of(:day(day)) }
+}
 
 // Stops at the grid's edges.
 pub fn GridCursor.at(board: Board, grid: Grid, row: Int, column: Int) -> GridCursor {

@@ -1,4 +1,5 @@
 import ./board_text
+import ./grid_model
 import ./samples { board_of }
 
 const cast_key = "\x0f"
@@ -153,4 +154,122 @@ test "the grid can be drawn at any size, even with no days or no cast" {
   text = each("", "cast 1 Mara", "day Mon\nday Tue", samples.cast_week)
   var screen = Screen.new(board_text.read(text), size)
   expect screen.press(cast_key + down + right + up + left).lines().size <= size.1
+}
+
+test "Space makes a character away on a locked day, which stays locked" {
+  var screen = cast_screen()
+  var shown = screen.press(cast_key + right.repeat(4) + " ")
+  expect row_on(shown, 0) == "1,SW,W,H,,WF!,3,1,0" and shown.contains("Mara is away on Fri.")
+
+  shown = screen.press(escape + "4" + escape)
+  expect shown.contains("EXT. CLIFF - DAY !") and notes_line(shown) == "Away: Mara."
+  expect screen.press(delete).contains("Fri is locked")
+  shown = screen.press(cast_key + down + left + undo)
+  expect row_on(shown, 0) == "1,SW,W,H,,WF,3,1,0" and shown.contains("\nFri\nMara: scene 4")
+  expect shown.contains("Undone. Mara is free on Fri.")
+
+  shown = screen.press(escape + redo)
+  expect shown.contains("› ━━ Fri ! ━━") and shown.contains("Redone. Mara is away on Fri.")
+}
+
+test "Space frees a character, and the board's keys do nothing in the grid" {
+  var screen = cast_screen()
+  before = screen.press(cast_key + down + right)
+  for key in [delete, lock, "4", enter, "\x04", "\t", "\x1b[200~ \x1b[201~"] {
+    expect screen.press(key) == before and screen.app.history.revision == 0
+  }
+
+  shown = screen.press(" ")
+  expect row_on(shown, 1) == "2,SW,H,H,,WF,2,2,1" and shown.contains("3 hold days in all")
+  expect not screen.app.text_to_edit().contains("\naway")
+}
+
+test "Space changes nothing in a grid with no cells" {
+  var screen = Screen.new(board_text.read(each("", "cast 1 Mara", "day Mon")))
+  expect screen.press(cast_key + " ").contains("Press ^E") and screen.app.history.revision == 0
+}
+
+test "a number that's only away loses its row when it's freed, until that's undone" {
+  var screen = Screen.new(board_text.read("cast 1 Mara\nday Mon\naway 9"))
+  shown = screen.press(cast_key + down + " ")
+  expect rows_on(shown).size == 1 and shown.contains("cast 9 is free on Mon.")
+  expect screen.press(undo).contains("›  9 cast 9 X")
+}
+
+// The rows of the board's screen and of its list of days that have a !, by their first words.
+fn marked_on(shown: Str) -> (List<Text>, List<Text>) {
+  marked = [0, 1].map(
+    column => column_of(shown, column)
+      .filter(line => line.contains("!"))
+      .map(line => "{line.trim_prefix("━━ ").cut(' ').0}")
+  )
+  (marked[0], marked[1])
+}
+
+// Works out the same from the board itself.
+fn marked_in(board: Board) -> (List<Text>, List<Text>) {
+  var rows = List<Text>(), days = List<Text>()
+  for id in board.days.by_id.ids() {
+    day = board.days.at(id)
+    strips = board.order.filter(strip => board.place_of(strip) == :day(id))
+    clashing = strips
+      .map(strip => board.scenes.at(strip))
+      .filter(scene => scene.cast.any(number => day.away.numbers.has(number)))
+    if clashing.is_empty() { continue }
+    days.push(day.name.cut(' ').0)
+    rows.push(day.name.cut(' ').0)
+    rows.append(clashing.map(scene => scene.number))
+  }
+
+  (rows, days)
+}
+
+type GridRow = Int where 0 <= it < 4
+type GridDay = Int where 0 <= it < 5
+
+type Doing =
+  | find_and(SceneNumber, Gesture)
+  | toggle(GridRow, GridDay)
+  | rewrite(GridRow)
+  | load(GridRow)
+  | undo
+  | redo
+
+type Doings = List<Doing> where it.size <= 15
+
+// Each of these starts and ends in the grid.
+fn Screen.carry_out(edit self, doing: Doing) {
+  _ = match doing {
+    :find_and(number, gesture) => @press("{cast_key}{number}{gesture.keys}{cast_key}")
+    :toggle(row, day) =>
+      @press(up.repeat(6) + left.repeat(6) + down.repeat(row) + right.repeat(day) + " ")
+    :rewrite(number) => @edit_text(open_editor, "day Mon\n", "day Mon\naway {number}\n")
+    :load(number) => {
+      @app.load(board_text.read(samples.cast_week.replace("day Thu\n", "away {number}, 7\n")))
+      ""
+    }
+    :undo => if @press(undo).contains(question) { @press("y") } else { "" }
+    :redo => @press(redo)
+  }
+}
+
+test "the grid, its totals and every ! follow each change, undo, redo and load" (doings: Doings) {
+  var screen = cast_screen()
+  first = screen.app.text_to_edit()
+  _ = screen.press(cast_key)
+  for doing in doings {
+    outline = screen.outline()
+    screen.carry_out(doing)
+    if doing is :toggle(_, _) | :rewrite(_) { expect screen.outline() == outline }
+
+    saved = board_text.read(screen.app.text_to_edit())
+    shown = screen.press("")
+    expect rows_on(shown) == grid_model.rows_of(saved)
+    expect shown.contains("\n{grid_model.hold_days_of(saved)} hold day")
+    expect marked_on(screen.press(cast_key)) == marked_in(saved)
+    _ = screen.press(cast_key)
+  }
+
+  for _ in doings { screen.carry_out(:undo) }
+  expect screen.app.text_to_edit() == first
 }

@@ -3,7 +3,11 @@ import idmap { Id }
 import ./board { Board, Day, Move, Place, Scene }
 import ./rewrite
 
-pub type Change = move(Move) | set_lock(Id<Day>, Bool) | replace(Frozen<Board>, Source)
+pub type Change =
+  | move(Move)
+  | set_lock(Id<Day>, Bool)
+  | set_away(Id<Day>, cast_number: Int, Bool)
+  | replace(Frozen<Board>, Source)
 
 // Where a whole new board came from. The step keeps this as it's undone and redone.
 pub type Source = editor | file
@@ -14,6 +18,7 @@ spec fn Change.leads(self, before: Board, after: Board) -> Bool {
   match self {
     :move(move) => before.move_leads_to(move, after)
     :set_lock(day, is_locked) => before.lock_leads_to(day, is_locked, after)
+    :set_away(day, number, is_away) => before.away_leads_to(day, number, is_away, after)
     :replace(board, _) => after.is_same_as(board.value)
   }
 }
@@ -110,6 +115,16 @@ pub fn History.toggle_lock(edit self, day: Id<Day>) {
   was_locked = @board.days.at(day).is_locked
   @board.set_lock(day, not was_locked)
   @trail.record(:set_lock(day, was_locked), proof_only(old @board), proof_only(@board))
+  count_change(edit @revision)
+}
+
+pub fn History.toggle_away(edit self, day: Id<Day>, number: Int) {
+  claim (old @board).away_leads_to(day, number, not (old @board).is_away(number, :day(day)), @board)
+  claim @follows(old self) and not @would_undo_load()
+
+  was_away = @board.is_away(number, :day(day))
+  @board.set_away(day, number, not was_away)
+  @trail.record(:set_away(day, number, was_away), proof_only(old @board), proof_only(@board))
   count_change(edit @revision)
 }
 
@@ -212,6 +227,11 @@ fn apply(edit board: Board, change: Change, goal: ProofOnly<Board>) -> Change {
       was_locked = board.days.at(day).is_locked
       board.set_lock(day, is_locked)
       :set_lock(day, was_locked)
+    }
+    :set_away(day, number, is_away) => {
+      was_away = board.is_away(number, :day(day))
+      board.set_away(day, number, is_away)
+      :set_away(day, number, was_away)
     }
     :replace(other, source) => :replace(Frozen.of(replace(edit board, other.value)), source)
   }

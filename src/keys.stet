@@ -11,7 +11,7 @@ const rows_per_jump = 10
 pub fn help(app: App) -> Str {
   match app.mode {
     :browsing if app.grid_cursor is not none =>
-      "Esc or ^O board  ^E edit  ^Z undo  ^Y redo  ^Q quit"
+      "Space away or free  Esc or ^O board  ^E edit  ^Z undo  ^Y redo  ^Q quit"
     :browsing => "Enter pick up  Del shelve  ^K lock  ^O cast  ^E edit  ^Z undo  ^Y redo  ^Q quit"
     :finding(_) => "↑↓ other matches  Enter pick up  Esc stop here"
     :holding(_) => "↑↓ move  ←→ move a day  Enter put down  Del shelve  ^Z undo"
@@ -147,6 +147,7 @@ fn while_in_grid(edit app: App, key: Key) {
     :down => app.move_in_grid(1, 0)
     :left => app.move_in_grid(0, -1)
     :right => app.move_in_grid(0, 1)
+    :char(' ') => app.toggle_away()
     :escape => app.close_grid()
     else => {}
   }

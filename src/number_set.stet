@@ -25,3 +25,14 @@ pub fn NumberSet.add(edit self, number: Int) {
   at = @count_below(number)
   if @numbers.get(at) != number { @numbers.insert(at, number) }
 }
+
+// Returns this set with the number in it, or without.
+pub fn NumberSet.marked(self, number: Int, is_member: Bool) -> NumberSet {
+  claim every other: Int {
+    result.numbers.has(other) == if other == number { is_member } else { @numbers.has(other) }
+  }
+
+  var set = NumberSet { numbers: @numbers.filter(member => member != number) }
+  if is_member { set.add(number) }
+  set
+}

@@ -87,3 +87,10 @@ pub const cast_week = """
   5 | EXT. BOAT - DAY | 2, 3 | 1
 
   """
+
+// Files that were saved before there were away days begin with this.
+pub const second_help = """
+  ;; Lines are:  cast NUMBER NAME,  day NAME,  locked day NAME,  shelf,
+  ;;             SCENE | SET | CAST NUMBERS | PAGES    for a strip, and
+  ;;             # NOTE    for a note on the character, day or strip above it.
+  """

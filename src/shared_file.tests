@@ -10,12 +10,15 @@ const quit = "\x11"
 const reload = "\x12"
 const undo = "\x1a"
 const redo = "\x19"
+const cast_key = "\x0f"
 const delete = "\x1b[3~"
 const question = "Undoing this saves your old board over the one that was loaded. Go on? (y/n)"
 const with_scene_9 = "Mon: 1 2; Tue!: 3; Wed: 4; New Year’s Eve:; Shelf: 9"
 
-fn start_on_second_draft() -> HostProcess {
-  write_file("week.board", samples.second_draft)
+fn start_on_second_draft() -> HostProcess { start_on(samples.second_draft) }
+
+fn start_on(text: Str) -> HostProcess {
+  write_file("week.board", text)
   program = start_command("week.board", has_terminal: true)
   _ = tasks.sleep(1s)
   program
@@ -90,5 +93,34 @@ test "other keys don't answer the question, and quitting keeps the loaded board"
 
     program.type_text(last_key)
     expect program.wait_for_exit(1s) == exit_code and file_outline() == with_scene_9
+  })
+}
+
+test "an away day from the grid is saved, and so is its undo" with scenarios {
+  (last_key, exit_code) = each((quit, 0), ("\x03", 130))
+  scenarios.run(main.main, autostart: false, () => {
+    program = start_on(samples.cast_week)
+    expect press(program, cast_key + "\x1b[C".repeat(4) + " ").contains("WF!")
+    expect file_text().contains("locked day Fri\naway 1\n4 ")
+    expect not press(program, undo).contains("!") and not file_text().contains("away 1")
+
+    program.type_text(redo + last_key)
+    expect program.wait_for_exit(1s) == exit_code and file_text().contains("away 1")
+  })
+}
+
+test "someone else's away day is loaded into the grid, and a yes undoes that" with scenarios {
+  older = samples.second_help + "\n" + samples.cast_week.replace("away 2\n", "")
+  scenarios.run(main.main, autostart: false, () => {
+    program = start_on(older)
+    _ = press(program, cast_key)
+    write_file("week.board", older.replace("day Mon\n", "day Mon\naway 1\n"))
+    expect press(program, reload).contains("Mara   SW!")
+
+    asked = press(program, undo)
+    expect asked.contains(question) and asked.contains("SW!") and press(program, " ") == asked
+    expect press(program, "y").contains("Mara   SW ")
+    expect not file_text().contains("\naway")
+    expect file_text().lines().all(line => not line.trim().starts_with("#"))
   })
 }

@@ -1,0 +1,43 @@
+// Who can't work on a day, and the strips that clash with that.
+part of board
+
+// Returns those of a strip's cast who are away in a place, in number order.
+pub fn Board.clashes(self, strip: Id<Scene>, place: Place) -> List<Int> {
+  claim every number: Int {
+    result.has(number) == (@scenes.at(strip).cast.has(number) and @is_away(number, place))
+  }
+
+  var away = NumberSet.new()
+  for number in @scenes.at(strip).cast {
+    if @is_away(number, place) { away.add(number) }
+  }
+
+  away.numbers
+}
+
+pub fn Board.is_away(self, number: Int, place: Place) -> Bool {
+  place is :day(day) and @days.at(day).away.has(number)
+}
+
+pub fn Board.add_away(edit self, day: Id<Day>, number: Int) { @days.at(day).away.add(number) }
+
+pub fn Board.set_away(edit self, day: Id<Day>, number: Int, is_away: Bool) {
+  @days.at(day).away = @days.at(day).away.marked(number, is_away)
+}
+
+// True if `after` is this board with one character away on one day, or free.
+pub spec fn Board.away_leads_to(
+  self,
+  day: Id<Day>,
+  number: Int,
+  is_away: Bool,
+  after: Board,
+) -> Bool {
+  if not @days.has(day) { return false }
+  var days = @days
+  days.at(day).away = days.at(day).away.marked(number, is_away)
+  @has_same_contents(after)
+    and identical(after.days, days)
+    and @order == after.order
+    and every strip: Id<Scene> { @homes.owner_of(strip) == after.homes.owner_of(strip) }
+}
