@@ -41,6 +41,8 @@ pub type App {
 }
   // The screen is never drawn from a layout that's out of date.
   claim @layout.lists(@history.board)
+  // No strip is held, and no search goes on, behind the grid.
+  claim @grid_cursor is none or @mode is :browsing | :mending(_) | :confirming_undo
   // As in History, only putting back a whole board with its own locks is left out.
   claim every method except [undo, undo_or_ask, redo, load] {
     rewrite.keeps_locks(old @history.board, @history.board)
@@ -111,12 +113,16 @@ pub fn App.jump_days(edit self, days: Int) {
 
 // Jumps to the strip that best matches what has been typed so far.
 pub fn App.find(edit self, typed: Str) {
+  proved require @grid_cursor is none
+
   @mode = if typed.is_blank() { :browsing } else { :finding(search.for_strips(@board(), typed)) }
   @cycle_matches(0)
 }
 
 // Looks for the day that the held strip is to be sent to.
 pub fn App.name_destination(edit self, strip: Id<Scene>, typed: Str) {
+  proved require @grid_cursor is none
+
   @mode = if typed.is_blank() {
     :holding(strip)
   } else {
@@ -132,6 +138,8 @@ pub fn App.cycle_matches(edit self, steps: Int) {
 }
 
 pub fn App.pick_up(edit self) {
+  proved require @grid_cursor is none
+
   match @selected() {
     :strip(strip) => @mode = :holding(strip)
     :banner(_) => @notice = :warning("Select a strip to pick up.")
@@ -159,6 +167,8 @@ pub fn App.move_in_grid(edit self, rows: Int, days: Int) {
 
 // Makes the grid's selected character away on its selected day, or free again.
 pub fn App.toggle_away(edit self) {
+  claim @history.board.has_same_schedule(old @history.board)
+
   cursor = @grid_cursor else return
   grid = @grid()
   place = @board().place_at(cursor.column_in(@board()))
@@ -168,6 +178,7 @@ pub fn App.toggle_away(edit self) {
   }
 
   @history.toggle_away(day, number)
+  proof layout.only_strips_show(@layout, old @history.board, @history.board)
   @notice = :news(@describe_away(day, number))
 }
 
@@ -251,13 +262,7 @@ pub fn App.toggle_lock(edit self) {
   }
 
   @history.toggle_lock(day)
-  proof layout.locks_dont_show(
-    @layout,
-    old @history.board,
-    day,
-    not (old @history.board).is_locked(day),
-    @history.board,
-  )
+  proof layout.only_strips_show(@layout, old @history.board, @history.board)
   if @mode is :finding(_) { @browse() }
   @notice = :news(@describe_lock(day))
 }

@@ -22,6 +22,11 @@ pub fn Board.is_away(self, number: Int, place: Place) -> Bool {
 pub fn Board.add_away(edit self, day: Id<Day>, number: Int) { @days.at(day).away.add(number) }
 
 pub fn Board.set_away(edit self, day: Id<Day>, number: Int, is_away: Bool) {
+  require @days.has(day)
+  claim (old self).away_leads_to(day, number, is_away, self)
+  claim @away_leads_to(day, number, (old self).is_away(number, :day(day)), old self)
+
+  proof number_set.marks_back(@days.at(day).away, number, is_away)
   @days.at(day).away = @days.at(day).away.marked(number, is_away)
 }
 
@@ -40,4 +45,11 @@ pub spec fn Board.away_leads_to(
     and identical(after.days, days)
     and @order == after.order
     and every strip: Id<Scene> { @homes.owner_of(strip) == after.homes.owner_of(strip) }
+}
+
+// True if the boards have the same strips in the same places and order, and the same locks.
+pub spec fn Board.has_same_schedule(self, other: Board) -> Bool {
+  @order == other.order
+    and every strip: Id<Scene> { @place_of(strip) == other.place_of(strip) }
+    and every day: Id<Day> { @is_locked(day) == other.is_locked(day) }
 }

@@ -121,6 +121,7 @@ pub fn History.toggle_lock(edit self, day: Id<Day>) {
 pub fn History.toggle_away(edit self, day: Id<Day>, number: Int) {
   claim (old @board).away_leads_to(day, number, not (old @board).is_away(number, :day(day)), @board)
   claim @follows(old self) and not @would_undo_load()
+  claim @board.has_same_schedule(old @board)
 
   was_away = @board.is_away(number, :day(day))
   @board.set_away(day, number, not was_away)

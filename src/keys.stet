@@ -86,6 +86,21 @@ pub fn handle(edit app: App, event: Event) -> Bool {
     result
   }
 
+  // In the grid, only undo, redo and Space change the board, and Space moves no strip and changes
+  // no lock.
+  claim if old app.grid_cursor is not none and old app.mode is not :confirming_undo {
+    event is :key(:char('z'), :ctrl) | :key(:char('y'), :ctrl)
+      or identical(app.history, old app.history)
+      or event is :key(:char(' '), _) and app.history.board.has_same_schedule(old app.history.board)
+  }
+
+  // Ctrl-O shows the grid or leaves it, unless an edit or the question waits.
+  claim if event is :key(:char('o'), :ctrl) {
+    is_waiting = old app.mode is :mending(_) | :confirming_undo
+    identical(app.history, old app.history)
+      and ((app.grid_cursor is none) == (old app.grid_cursor is none)) == is_waiting
+  }
+
   :key(key, mods) = event else return false
   app.notice = :nothing
   if mods is :ctrl and key is :char(letter) { return run_command(edit app, letter) }
@@ -125,6 +140,8 @@ fn run_command(edit app: App, letter: Char) -> Bool {
 }
 
 fn while_browsing(edit app: App, key: Key) {
+  proved require app.grid_cursor is none
+
   match key {
     :char(letter) => app.find("{letter}")
     :up => app.move_cursor(-1)
@@ -154,6 +171,8 @@ fn while_in_grid(edit app: App, key: Key) {
 }
 
 fn while_finding(edit app: App, strips: Search<Id<Scene>>, key: Key) {
+  proved require app.grid_cursor is none
+
   match key {
     :char(letter) => app.find("{strips.typed}{letter}")
     :backspace => app.find(without_last_char(strips.typed))
@@ -167,6 +186,7 @@ fn while_finding(edit app: App, strips: Search<Id<Scene>>, key: Key) {
 }
 
 fn while_holding(edit app: App, strip: Id<Scene>, key: Key) {
+  proved require app.grid_cursor is none
   claim if direction_of(key) is some(direction) { app.has_stepped(old app, strip, direction) }
 
   match key {
@@ -182,6 +202,7 @@ fn while_holding(edit app: App, strip: Id<Scene>, key: Key) {
 }
 
 fn while_sending(edit app: App, strip: Id<Scene>, places: Search<Place>, key: Key) {
+  proved require app.grid_cursor is none
   claim if key is :enter and places.chosen() is some(place) {
     app.has_sent(old app, strip, place)
   } else {

@@ -41,15 +41,12 @@ pub fn Layout.of(board: Board) -> Layout {
 // Returns the position of the shelf's banner.
 pub fn Layout.shelf_row(self) -> Size { @rows.size - 1 - @sections[@sections.size - 1].strips.size }
 
-// So a layout needn't be made again when a day is locked or unlocked.
-pub proof fn locks_dont_show(
-  layout: Layout,
-  before: Board,
-  day: Id<Day>,
-  is_locked: Bool,
-  after: Board,
-) {
-  require layout.lists(before), before.lock_leads_to(day, is_locked, after)
+// So a layout needn't be made again when a day is locked or unlocked, or someone is away.
+pub proof fn only_strips_show(layout: Layout, before: Board, after: Board) {
+  require layout.lists(before), before.has_same_contents(after), before.order == after.order
+  require every position: Size { before.place_at(position) == after.place_at(position) }
+  require before.days.by_id.size() == after.days.by_id.size()
+  require every strip: Id<Scene> { before.place_of(strip) == after.place_of(strip) }
   claim layout.lists(after)
 
   prove every place: Place { after.strips_in(place) == before.strips_in(place) } by {

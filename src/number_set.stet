@@ -36,3 +36,11 @@ pub fn NumberSet.marked(self, number: Int, is_member: Bool) -> NumberSet {
   if is_member { set.add(number) }
   set
 }
+
+// So undoing that gives the very same value.
+pub proof fn marks_back(set: NumberSet, number: Int, is_member: Bool) {
+  claim set.marked(number, is_member).marked(number, set.has(number)) == set
+
+  back = set.marked(number, is_member).marked(number, set.has(number))
+  same_members_sorted(back.numbers, set.numbers, (a, b) => a < b)
+}
