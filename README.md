@@ -20,6 +20,7 @@ press Ctrl-E.
 | Esc | End the search | Put it down |
 | Delete | Shelve the strip | The same |
 | Ctrl-K | Lock or unlock the selected day | The same |
+| Ctrl-O | Show the Day Out of Days | The same |
 | Ctrl-Z, Ctrl-Y | Undo, redo | The same |
 | Ctrl-E | Open the board in your VISUAL or EDITOR | The same |
 | Ctrl-R | Load the file again, after someone else has saved it | The same |
@@ -38,6 +39,29 @@ inside at night and green for outside at night. A `*` marks one that has notes.
 A search for a strip or a day ignores case and accents, and takes ' ‘ and ’ for one another, so
 `o'brien` finds O’Brien. Other spellings don't match: `straße` doesn't find STRASSE, nor `coeur`
 Cœur.
+
+## Who works, waits and is away
+A strip clashes if any of its cast is away on its day. That stops nothing, but the strip and its day
+get a `!`, and the line for notes says who it is, as in "Away: Mara, Elias." The prompt warns in the
+same words before you send a strip there, and a selected banner names everyone who's away that day.
+
+Ctrl-O shows the Day Out of Days, with a row for each cast number and a column for each day.
+
+| Cell | The character |
+|-|-|
+| `SW`, `W`, `WF` | Starts work, works or finishes. `SWF` is their only day. A `!` means that they're also away |
+| `X` | Is away, and not working |
+| `H` | Is on hold, between their first day and their last. A day with no strips is a day off, and no hold |
+
+Each row ends with their days of work, their hold days and their strips on the shelf. The arrows
+select a cell, and Space makes that character away on that day, or free again. Undo, redo, Ctrl-E,
+Ctrl-R and quitting work as on the board, and Esc or Ctrl-O goes back to it. There, a move that
+changes the sum of everyone's hold days says so, as in "Hold days: 2 → 3."
+
+To hand the grid out, print it as CSV. That needs no terminal and leaves the board's file alone. If
+the board is missing or bad, it exits with 1.
+
+    tmp/main --cast tmp/week.board > tmp/cast.csv
 
 ## Naming a day
 A day, or the shelf, matches if its name has the letters of each word that you type, in order. The
@@ -58,6 +82,7 @@ as on a call sheet, that's the shoot day: `22` chooses "Day 22 Tue 20 Apr", and 
 
 ## The board as text
 The file and the editor show the same text. That's where you add days, scenes, cast and notes.
+An `away` line, anywhere in a day, lists the cast numbers that can't work then.
 
     # A note above everything else is about the whole board.
     cast 1 Mara
@@ -68,6 +93,7 @@ The file and the editor show the same text. That's where you add days, scenes, c
     4 | INT. KITCHEN - DAY | 1, 2 | 2 3/8
 
     locked day Tue 9 Mar
+    away 2
     2 | EXT. PIER - DAY | 1 | 7/8
 
     shelf
@@ -115,10 +141,18 @@ redoing a change is also proved not to panic, for the first 2^63 changes, though
   undo and redo, which put back an earlier or later board with the locks that it had.
 - An edit that's refused is kept whole. No key changes the board then, and only Ctrl-D discards it.
 
+**Away days**
+- Space in the grid moves no strip and changes no lock. Apart from it, undo, redo, Ctrl-E and
+  Ctrl-R, no key changes the board from there. That Space marks the selected cell is only tested.
+- Ctrl-O shows the grid or leaves it, unless a question or a refused edit is waiting. No strip is
+  held, and no search goes on, behind the grid.
+- Those who are found to clash on a day are exactly the strip's cast who are away then. Their order,
+  and drawing their names and each `!`, are only tested.
+
 **Undo**
-- Each move, lock, edit and load that changes the board is one step to undo. Any run of undo and
-  redo gives exactly the board that there was at that step: its days, locks, scenes and notes, and
-  the order of every day and of the shelf.
+- Each move, lock, away day, edit and load that changes the board is one step to undo. Any run of
+  undo and redo gives exactly the board that there was at that step: its days, locks, away days,
+  scenes and notes, and the order of every day and of the shelf.
 - Undo is refused only at the first board, and redo only at the latest. No lock stops either. That
   Ctrl-Y redoes is only tested.
 - Unless an edit waits to be mended, Ctrl-Z asks if the next step to undo is a load, even one that
@@ -134,10 +168,13 @@ redoing a change is also proved not to panic, for the first 2^63 changes, though
 
 ## What's only tested
 - That text is read as the board that it describes, and that a whole board survives being written
-  and read. An edit or a load is taken to change nothing if its board would be written as the same
-  text.
+  and read, with its away days. An edit or a load is taken to change nothing if its board would be
+  written as the same text.
 - That every note is saved below the line that it was written under, and that the help never
   becomes one.
+- The Day Out of Days, its totals, its CSV and the hold days that a move announces. The cells and
+  totals are compared with a plain model, for every way that a character can spend five days, and
+  on the screen after runs of moves, away days, edits, loads, undo and redo.
 - The order in which days are offered, which is compared with a plain model.
 - Searching, the other keys and what's drawn, on boards of up to 20,000 scenes. Each row and total
   is read off the screen after runs of moves, locks, edits, loads, undo and redo.
