@@ -114,8 +114,8 @@ redoing a change is also proved not to panic, for the first 2^63 changes, though
 **The board**
 - Every scene is listed exactly once, on one day or on the shelf.
 - Each day's total is the exact sum of its strips' eighths.
-- The rows and totals that the screen is drawn from match the board after every change, undo and
-  redo. Drawing them is only tested.
+- The strips and page counts that the screen is drawn from match the board after every change, undo
+  and redo. Drawing them is only tested.
 - A length that's printed reads back as the same length.
 
 **Moves**
