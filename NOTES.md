@@ -1,26 +1,29 @@
 # Notes
 
 ## Open questions
-- Should undoing or redoing a move also say how the hold days changed? The ticket asks it of a move,
-  so for now only the arrows, sending and shelving do.
+None.
 
 ## What must always hold
 1. A day's page count is the exact sum of its strips' eighths.
 2. A length that's printed and read back is the same length.
 3. A strip never moves into, out of or across a locked day, and no edit takes a day's name across
    one.
-4. Every change can be undone, and undoing a move puts every day back in exactly its previous order.
+4. Every change can be undone, and undoing a move or a swap puts every day back in exactly its
+   previous order.
 5. Every scene is on exactly one day, or on the shelf.
 6. Nobody's work is lost without a word: not a move, not a note, and not what someone else saved.
 7. Of the days that match, one whose name has the typed words, together and in order, is offered
    before one that only has those letters scattered through it.
-8. Enter sends the strip to the day that the prompt shows, unless a lock refuses it.
+8. Enter sends the strip to the day that the prompt shows, or swaps with that day, unless a lock
+   refuses it.
 9. Undo never saves over a loaded board unless the user has just said yes to that.
 10. Every note that the user writes is still there after a save, below what it was about.
 11. The Day Out of Days, its totals and every `!` agree with the board after every change, undo,
     redo and load.
-12. An away day never moves a strip, loosens a lock, or refuses a move, an edit or a load.
+12. An away day never moves a strip, loosens a lock, or refuses a move, a swap, an edit or a load.
 13. Away days survive a save, and a file that an older version saved gains no notes.
+14. A swap happens whole or not at all, and leaves every other day and the shelf as they were.
+15. In a swap, each strip keeps its notes, and each day keeps its own notes and away days.
 
 ## Other rules
 - The shelf has no date, so a move to it or from it crosses no day. Two moves, to the shelf and then
@@ -73,6 +76,14 @@
   clashes, and not just because someone is away.
 - A number that's repeated in a strip's cast counts once.
 - An arrow's move has no message of its own, so a change in hold days is all that it says.
+- Undo and redo don't say how the hold days changed, for a move or a swap.
+- A swap is refused if either day is locked, or any day between them, even an empty one. The message
+  names the earliest such day, and the prompt stays open, as it does for a strip that's sent. The
+  same day, or two empty days, are "Nothing to swap." whatever is locked.
+- "Swap with:" stays open when its last letter is deleted. Ctrl-K there locks or unlocks the day
+  where the swap began. An undo, a redo, an edit, a load or Ctrl-O ends the prompt.
+- A swap's "Away:" warning takes at most eight lines, like a banner's.
+- Undoing or redoing a swap goes to the banner where it began.
 - The grid opens on its first row, at the cursor's day, or at the first day from the shelf. Its
   arrows don't move the board's cursor. After an edit or a load, the same character and day stay
   selected, or else their neighbors.
