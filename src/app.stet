@@ -1,6 +1,6 @@
 // The state of the interface, and what the user can do to it. There are no ports here.
 import idmap { Id }
-import ./board { Board, Day, Direction, Move, Place, Scene, Slot }
+import ./board { Board, Day, Direction, Move, Place, Scene, Slot, Swap }
 import ./board_text
 import ./grid { Grid }
 import ./grid_cursor { GridCursor }
@@ -381,6 +381,10 @@ fn App.show_replayed(edit self, verb: Str, change: Change, bookmark: Bookmark) {
       number = @board().scenes.at(move.strip).number
       @notice = :news("{verb}. Scene {number} is on {@board().name_of(move.to)}.")
     }
+    :swap(swap) => {
+      @select(:banner(:day(swap.first)))
+      @notice = :news("{verb}. {@describe_days(swap)} traded strips.")
+    }
     :set_lock(day, _) => {
       @select(:banner(:day(day)))
       @notice = :news("{verb}. {@describe_lock(day)}")
@@ -403,6 +407,10 @@ fn App.show_replayed(edit self, verb: Str, change: Change, bookmark: Bookmark) {
   } else {
     :browsing
   }
+}
+
+fn App.describe_days(self, swap: Swap) -> Text {
+  "{@board().days.at(swap.first).name} and {@board().days.at(swap.second).name}"
 }
 
 fn App.describe_lock(self, id: Id<Day>) -> Text {

@@ -4,7 +4,7 @@ import unicode
 import ./number_set { NumberSet }
 import ./pages { Eighths }
 
-part arrow_lemmas, arrows, away, moves
+part arrow_lemmas, arrows, away, moves, swap
 
 pub data Scene {
   number: Text,

@@ -1,4 +1,4 @@
-import ./samples { board_of, outline_of, place_named, strip_named }
+import ./samples { board_of, day_named, outline_of, place_named, strip_named }
 
 fn scene(number: Str, length: Eighths) -> Scene { Scene { number, set: "INT. HALL", length } }
 
@@ -83,4 +83,23 @@ test "a strip is sent anywhere but into, out of or across a locked day" {
   board = board_of(week)
   move = board.move_to_end(strip_named(board, number), place_named(board, place))
   expect outcome(board, move) == expected
+}
+
+test "two days swap their strips, unless either is locked, or a day between them" {
+  (first, second, expected) = each(
+    ("Mon", "Wed", "Mon: 3; Tue:; Wed: 1 2; Thu!: 4 5; Fri: 6; Shelf: 7 8"),
+    ("Mon", "Tue", "Mon:; Tue: 1 2; Wed: 3; Thu!: 4 5; Fri: 6; Shelf: 7 8"),
+    ("Wed", "Thu", "Thu is locked"),
+    ("Thu", "Fri", "Thu is locked"),
+    ("Mon", "Fri", "Thu is locked"),
+    ("Tue", "Fri", "Thu is locked"),
+  )
+  var board = board_of(week)
+  (a, b) = (day_named(board, first), day_named(board, second))
+  board.swap(each(Swap { first: a, second: b }, Swap { first: b, second: a })) catch locked {
+    expect "{board.days.at(locked.day).name} is locked" == expected and outline_of(board) == week
+    return
+  }
+
+  expect outline_of(board) == expected
 }

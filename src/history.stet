@@ -1,10 +1,11 @@
 // A board that can only be changed in ways that can be undone.
 import idmap { Id }
-import ./board { Board, Day, Move, Place, Scene }
+import ./board { Board, Day, Move, Place, Scene, Swap }
 import ./rewrite
 
 pub type Change =
   | move(Move)
+  | swap(Swap)
   | set_lock(Id<Day>, Bool)
   | set_away(Id<Day>, cast_number: Int, Bool)
   | replace(Frozen<Board>, Source)
@@ -17,6 +18,7 @@ spec fn Change.leads(self, before: Board, after: Board) -> Bool {
   opaque
   match self {
     :move(move) => before.move_leads_to(move, after)
+    :swap(swap) => before.swap_leads_to(swap, after)
     :set_lock(day, is_locked) => before.lock_leads_to(day, is_locked, after)
     :set_away(day, number, is_away) => before.away_leads_to(day, number, is_away, after)
     :replace(board, _) => after.is_same_as(board.value)
@@ -105,6 +107,19 @@ pub fn History.move(edit self, move: Move) {
 
   back = @board.move(move)
   @trail.record(:move(back), proof_only(old @board), proof_only(@board))
+  count_change(edit @revision)
+}
+
+// Fails if a locked day is in the way.
+pub fn History.swap(edit self, swap: Swap) {
+  claim if fails { identical(self, old self) }
+  claim fails == (old @board).is_swap_blocked(swap)
+  claim if succeeds {
+    (old @board).swap_leads_to(swap, @board) and @follows(old self) and not @would_undo_load()
+  }
+
+  @board.swap(swap)
+  @trail.record(:swap(swap), proof_only(old @board), proof_only(@board))
   count_change(edit @revision)
 }
 
@@ -224,6 +239,10 @@ fn apply(edit board: Board, change: Change, goal: ProofOnly<Board>) -> Change {
 
   match change {
     :move(move) => :move(board.move(move) catch _ { panic("a move's way back has no lock on it") })
+    :swap(swap) => {
+      board.swap(swap) catch _ { panic("a swap's way back has no lock on it") }
+      :swap(swap)
+    }
     :set_lock(day, is_locked) => {
       was_locked = board.days.at(day).is_locked
       board.set_lock(day, is_locked)

@@ -8,6 +8,7 @@ type Action =
   | arrow(SceneNumber, Direction)
   | send(SceneNumber, DayIndex)
   | shelve(SceneNumber)
+  | swap(DayIndex, DayIndex)
   | toggle_lock(DayIndex)
   | undo
   | redo
@@ -60,11 +61,21 @@ fn Model.stepped(take self, number: Int, direction: Direction) -> Model? {
   @transferred(number, from + offset, is_first: direction is :down)
 }
 
+fn Model.swapped(take self, first: Int, second: Int) -> Model? {
+  if first != second and @locks[min(first, second)..max(first, second) + 1].has(true) {
+    return none
+  }
+
+  @places.swap(first, second)
+  self
+}
+
 fn Model.after(take self, action: Action) -> Model? {
   match action {
     :arrow(number, direction) => @stepped(number, direction)
     :send(number, day) => @transferred(number, day)
     :shelve(number) => @transferred(number, shelf_index)
+    :swap(first, second) => @swapped(first, second)
     :toggle_lock(day) => {
       @locks[day] = not @locks[day]
       self
@@ -86,13 +97,17 @@ fn History.perform(edit self, action: Action) {
     }
     :send(number, day) => @send(number, day)
     :shelve(number) => @send(number, shelf_index)
+    :swap(first, second) => {
+      days = @board.days.by_id.ids()
+      @swap(Swap { first: days[first], second: days[second] }) catch _ {}
+    }
     :toggle_lock(day) => @toggle_lock(@board.days.by_id.id_at(day))
     :undo => _ = @undo()
     :redo => _ = @redo()
   }
 }
 
-test "moves, locks, undo and redo agree with a model that keeps every version" (
+test "moves, swaps, locks, undo and redo agree with a model that keeps every version" (
   actions: List<Action>,
 ) {
   first = Model { places: [[1, 2], [3], [], [4, 5], [6]], locks: List.filled(5, false) }

@@ -1,6 +1,6 @@
 // Boards for tests, in a short form such as "Mon: 1 2; Tue!: 3; Shelf: 4", where ! is a lock.
 import idmap { Id }
-import ./board { Board, Place, Scene }
+import ./board { Board, Day, Place, Scene }
 import ./board_text
 
 // Each scene is as many eighths long as its number says.
@@ -43,12 +43,12 @@ pub fn strip_named(board: Board, number: Str) -> Id<Scene> {
   board.find_scene(number) else panic("there's no such scene")
 }
 
+pub fn day_named(board: Board, name: Str) -> Id<Day> {
+  board.find_day(name) else panic("there's no such day")
+}
+
 pub fn place_named(board: Board, name: Str) -> Place {
-  if name == "Shelf" {
-    :shelf
-  } else {
-    :day(board.find_day(name) else panic("there's no such day"))
-  }
+  if name == "Shelf" { :shelf } else { :day(day_named(board, name)) }
 }
 
 // A board with cast, a note and names that were pasted from a script.

@@ -1,0 +1,55 @@
+// Giving each of two days the other's strips.
+part of board
+
+pub data Swap { first: Id<Day>, second: Id<Day> }
+
+// Where the swap takes the strips that are in a place.
+pub spec fn Swap.destination(self, from: Place) -> Place {
+  if from == :day(@first) {
+    :day(@second)
+  } else if from == :day(@second) {
+    :day(@first)
+  } else {
+    from
+  }
+}
+
+// True if either day is locked, or one between them.
+pub spec fn Board.is_swap_blocked(self, swap: Swap) -> Bool {
+  any day: Id<Day> {
+    @is_locked(day) and @is_on_route(day, :day(swap.first), :day(swap.second))
+  }
+}
+
+// True if the swap can be made on this board, and `after` is what comes of it.
+pub spec fn Board.swap_leads_to(self, swap: Swap, after: Board) -> Bool {
+  @days.has(swap.first)
+    and @days.has(swap.second)
+    and not @is_swap_blocked(swap)
+    and @has_same_contents(after)
+    and identical(@days, after.days)
+    and @order == after.order
+    and every strip: Id<Scene> { after.place_of(strip) == swap.destination(@place_of(strip)) }
+}
+
+// Makes a swap unless a locked day is in its way. The same swap takes it back.
+pub fn Board.swap(edit self, swap: Swap) {
+  require @days.has(swap.first) and @days.has(swap.second)
+  claim fails == (old self).is_swap_blocked(swap)
+  claim if fails { identical(self, old self) }
+  claim if succeeds {
+    (old self).swap_leads_to(swap, self) and @swap_leads_to(swap, old self)
+  }
+
+  if @lock_between(:day(swap.first), :day(swap.second)) is some(day) { fail Locked { day } }
+
+  // `order` is left alone, so each day's strips arrive in the order that they had.
+  for strip in @order {
+    home = @homes.owner_of(strip)
+    if home == swap.first {
+      @homes.put(swap.second, strip)
+    } else if home == swap.second {
+      @homes.put(swap.first, strip)
+    }
+  }
+}
