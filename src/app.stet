@@ -1,6 +1,6 @@
 // The state of the interface, and what the user can do to it. There are no ports here.
 import idmap { Id }
-import ./board { Board, Day, Direction, Move, Place, Scene, Slot, Swap }
+import ./board { Board, Day, Direction, Locked, Move, Place, Scene, Slot, Swap }
 import ./board_text
 import ./grid { Grid }
 import ./grid_cursor { GridCursor }
@@ -9,12 +9,13 @@ import ./layout { Layout, Row }
 import ./rewrite
 import ./search { Search }
 
-// A strip that's held is the one at the cursor.
+// A strip that's held, or a day that's being swapped, is the one at the cursor.
 pub type Mode =
   | browsing
   | finding(Search<Id<Scene>>)
   | holding(Id<Scene>)
   | sending(Id<Scene>, Search<Place>)
+  | swapping(Id<Day>, Search<Id<Day>>)
   // The board can't change meanwhile, or accepting the draft later would take that change back.
   | mending(Draft)
   // The next step to undo is a load, and the user has been asked whether to go on.
@@ -130,19 +131,29 @@ pub fn App.name_destination(edit self, strip: Id<Scene>, typed: Str) {
   }
 }
 
+// Looks for the day whose strips this one is to take.
+pub fn App.name_other_day(edit self, day: Id<Day>, typed: Str) {
+  proved require @grid_cursor is none
+
+  @mode = :swapping(day, search.for_days(@board(), typed))
+}
+
 pub fn App.cycle_matches(edit self, steps: Int) {
   if edit @mode is :sending(_, places) { return places.cycle(steps) }
+  if edit @mode is :swapping(_, days) { return days.cycle(steps) }
   :finding(strips) = edit @mode else return
   strips.cycle(steps)
   if strips.chosen() is some(strip) { @select(:strip(strip)) }
 }
 
+// Picks up the selected strip, or starts a swap from a day's banner.
 pub fn App.pick_up(edit self) {
   proved require @grid_cursor is none
 
   match @selected() {
     :strip(strip) => @mode = :holding(strip)
-    :banner(_) => @notice = :warning("Select a strip to pick up.")
+    :banner(:day(day)) => @name_other_day(day, "")
+    :banner(:shelf) => @notice = :warning("Select a strip to pick up.")
   }
 }
 
@@ -228,8 +239,7 @@ fn App.try_move(edit self, move: Move, news: Str = "") -> Bool {
 
   holds_before = @grid().all_hold_days()
   @history.move(move) catch locked {
-    name = @board().name_of(:day(locked.day))
-    @notice = :warning("{name} is locked: no strip moves into, out of or across it.")
+    @notice = @refusal(locked)
     return false
   }
 
@@ -245,6 +255,31 @@ fn App.try_move(edit self, move: Move, news: Str = "") -> Bool {
   @select(:strip(move.strip))
   @notice = move_notice(news, holds_before, @grid().all_hold_days())
   true
+}
+
+// Gives each day the other's strips, and ends the prompt unless a lock refuses.
+pub fn App.swap(edit self, swap: Swap) {
+  if @board().has_nothing_to_swap(swap) {
+    @browse()
+    @notice = :news("Nothing to swap.")
+    return
+  }
+
+  holds_before = @grid().all_hold_days()
+  @history.swap(swap) catch locked {
+    @notice = @refusal(locked)
+    return
+  }
+
+  @layout = Layout.of(@history.board)
+  @browse()
+  @select(:banner(:day(swap.first)))
+  @notice = move_notice("Swapped {@describe_days(swap)}.", holds_before, @grid().all_hold_days())
+}
+
+fn App.refusal(self, locked: Locked) -> Notice {
+  name = @board().name_of(:day(locked.day))
+  :warning("{name} is locked: no strip moves into, out of or across it.")
 }
 
 fn move_notice(news: Str, holds_before: Int, holds_after: Int) -> Notice {

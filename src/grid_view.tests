@@ -2,8 +2,6 @@ import ./board_text
 import ./grid_model
 import ./samples { board_of }
 
-const cast_key = "\x0f"
-
 fn is_grid(shown: Str) -> Bool { shown.contains("Work  Hold Shelf") }
 
 // Reads each row off the screen, as its number, cells and totals. A cell is found below the first

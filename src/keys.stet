@@ -3,7 +3,7 @@ import idmap { Id }
 import extra/term_ui as ui
 import extra/tui { Event, Key, Mods }
 import ./app { App }
-import ./board { Direction, Place, Scene }
+import ./board { Day, Direction, Place, Scene, Swap }
 import ./search { Search }
 
 const rows_per_jump = 10
@@ -12,10 +12,13 @@ pub fn help(app: App) -> Str {
   match app.mode {
     :browsing if app.grid_cursor is not none =>
       "Space away or free  Esc or ^O board  ^E edit  ^Z undo  ^Y redo  ^Q quit"
+    :browsing if app.selected() is :banner(:day(_)) =>
+      "Enter swap  Del shelve  ^K lock  ^O cast  ^E edit  ^Z undo  ^Y redo  ^Q quit"
     :browsing => "Enter pick up  Del shelve  ^K lock  ^O cast  ^E edit  ^Z undo  ^Y redo  ^Q quit"
     :finding(_) => "↑↓ other matches  Enter pick up  Esc stop here"
     :holding(_) => "↑↓ move  ←→ move a day  Enter put down  Del shelve  ^Z undo"
     :sending(_, _) => "↑↓ other matches  Enter send  Esc back"
+    :swapping(_, _) => "↑↓ other matches  Enter swap  Esc give up"
     :mending(_) => "Enter back to the editor  ^D discard the edit"
     :confirming_undo => "y undo the load  n keep the loaded board  ^Q quit"
   }
@@ -111,6 +114,7 @@ pub fn handle(edit app: App, event: Event) -> Bool {
     :finding(strips) => while_finding(edit app, strips, key)
     :holding(strip) => while_holding(edit app, strip, key)
     :sending(strip, places) => while_sending(edit app, strip, places, key)
+    :swapping(day, others) => while_swapping(edit app, day, others, key)
     :mending(_) => if key is :enter { ui.hand_over() }
     :confirming_undo => while_confirming(edit app, key, mods)
   }
@@ -216,6 +220,20 @@ fn while_sending(edit app: App, strip: Id<Scene>, places: Search<Place>, key: Ke
     :down | :tab => app.cycle_matches(1)
     :enter => if places.chosen() is some(place) { app.send(strip, place) }
     :escape => app.pick_up()
+    else => {}
+  }
+}
+
+fn while_swapping(edit app: App, day: Id<Day>, others: Search<Id<Day>>, key: Key) {
+  proved require app.grid_cursor is none
+
+  match key {
+    :char(letter) => app.name_other_day(day, "{others.typed}{letter}")
+    :backspace => app.name_other_day(day, without_last_char(others.typed))
+    :up => app.cycle_matches(-1)
+    :down | :tab => app.cycle_matches(1)
+    :enter => if others.chosen() is some(other) { app.swap(Swap { first: day, second: other }) }
+    :escape => app.browse()
     else => {}
   }
 }

@@ -192,6 +192,7 @@ test "every kind of change is saved, with its undo and its redo" {
     ("\x0b", "Mon!: 1 2; Tue: 3; Shelf:"),
     ("\x1b[3~", "Mon: 2; Tue: 3; Shelf: 1"),
     ("\rtue\r", after_move),
+    ("\x1b[A\rtue\r", "Mon: 3; Tue: 1 2; Shelf:"),
   )
   Stdin.after(1s, keys)
   Stdin.after(3s, "\x1a")

@@ -94,3 +94,25 @@ pub const second_help = """
   ;;             SCENE | SET | CAST NUMBERS | PAGES    for a strip, and
   ;;             # NOTE    for a note on the character, day or strip above it.
   """
+
+// Elias is away on Wednesday, and there's one hold day.
+pub const rainy_week = """
+  cast 1 Mara
+  cast 2 Elias
+  day Mon
+  # Crew call 07:00
+  2 | EXT. PIER - DAY | 1, 2 | 2 3/8
+  # Needs high tide
+  1 | EXT. CLIFF - DAY | 1 | 7/8
+  day Tue
+  3 | INT. BAR - NIGHT | 2 | 1
+  day Wed
+  away 2
+  4 | INT. KITCHEN - DAY | 1 | 4/8
+  5 | INT. HALL - DAY | 1 | 1 1/8
+  day Thu
+  day Fri
+  shelf
+  6 | EXT. BOAT - DAY | 1 | 1
+
+  """

@@ -3,7 +3,7 @@ import idmap { Id }
 import text_search
 import unicode
 import extra/fuzzy
-import ./board { Board, Place, Scene }
+import ./board { Board, Day, Place, Scene }
 
 // What has been typed, what it matches with the best first, and which of those is chosen.
 pub type Search<T> {
@@ -45,6 +45,16 @@ pub fn for_places(board: Board, typed: Str) -> Search<Place> {
   phrase = Phrase.new(typed)
   best.sort_by(position => rank(phrase.fit(names[position]), position))
   Search { typed, matches: best.map(position => places[position]) }
+}
+
+// Finds the same without the shelf. Until something is typed, no day matches.
+pub fn for_days(board: Board, typed: Str) -> Search<Id<Day>> {
+  if typed.is_blank() { return Search { typed: "", matches: [] } }
+  places = for_places(board, typed).matches
+  Search {
+    typed,
+    matches: places.filter_map(place => if place is :day(day) { some(day) } else { none }),
+  }
 }
 
 // How a name fits what was typed. Two days' names may differ only in their accents or apostrophes,

@@ -124,3 +124,18 @@ test "someone else's away day is loaded into the grid, and a yes undoes that" wi
     expect file_text().lines().all(line => not line.trim().starts_with("#"))
   })
 }
+
+test "a swap is saved with each note below its owner, and --cast follows it" with scenarios {
+  scenarios.run(main.main, autostart: false, () => {
+    program = start_on(samples.rainy_week)
+    expect press(program, "\x1b[A\rwed\r").contains("Swapped Mon and Wed.")
+    saved = read_file("week.board") else panic("it's there")
+    expect saved.contains("day Mon\n# Crew call 07:00\n4 ")
+      and saved.contains("day Wed\naway 2\n2 ")
+    expect saved.contains("2 3/8\n       # Needs high tide\n1 ")
+
+    _ = press(program, undo + "\x1b[C".repeat(3) + "\rtue\r" + quit)
+    expect scenarios.run_command("--cast week.board").stdout.lines()[1..]
+      == ["1,Mara,SW,,WF,,,2,0,1", "2,Elias,SW,,X,WF,,2,0,0"]
+  })
+}

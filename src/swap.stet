@@ -32,6 +32,11 @@ pub spec fn Board.swap_leads_to(self, swap: Swap, after: Board) -> Bool {
     and every strip: Id<Scene> { after.place_of(strip) == swap.destination(@place_of(strip)) }
 }
 
+pub fn Board.has_nothing_to_swap(self, swap: Swap) -> Bool {
+  swap.first == swap.second
+    or @homes.members_of(swap.first).is_empty() and @homes.members_of(swap.second).is_empty()
+}
+
 // Makes a swap unless a locked day is in its way. The same swap takes it back.
 pub fn Board.swap(edit self, swap: Swap) {
   require @days.has(swap.first) and @days.has(swap.second)

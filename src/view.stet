@@ -5,7 +5,7 @@ import unicode
 import extra/term_ui as ui
 import extra/tui { Frame, Style }
 import ./app { App }
-import ./board { Board, Place, Scene, Section }
+import ./board { Board, Day, Place, Scene, Section }
 import ./grid { CastRow, Grid, total_titles }
 import ./grid_cursor { GridCursor }
 import ./keys
@@ -175,7 +175,12 @@ table customary_color(is_exterior: Bool, is_night: Bool) -> u8 {
 }
 
 fn draw_day_list(edit frame: Frame, app: App) {
-  destination = if app.mode is :sending(_, places) { places.chosen() } else { none }
+  destination = match app.mode {
+    :sending(_, places) => places.chosen()
+    :swapping(_, others) => others.chosen().map(day => Place.day(day))
+    else => none
+  }
+
   current = app.board().position_of(destination else app.selected_place())
   (first, last) = window(0, app.layout.sections.size, current, frame.rows)
   for position in first..last {
@@ -259,6 +264,7 @@ fn prompt(app: App) {
     :finding(strips) => search_line("Find", strips, "")
     :holding(_) => ui.label("Type a day's name to send the strip there.", style: muted)
     :sending(strip, places) => send_prompt(app.board(), strip, places)
+    :swapping(_, others) => swap_prompt(app.board(), others)
     :mending(_) => ui.label("")
     :confirming_undo =>
       warning_lines("Undoing this saves your old board over the one that was loaded. Go on? (y/n)")
@@ -284,13 +290,18 @@ fn send_prompt(board: Board, strip: Id<Scene>, places: Search<Place>) {
   })
 }
 
+fn swap_prompt(board: Board, others: Search<Id<Day>>) {
+  other = others.chosen() else return search_line("Swap with", others, "")
+  search_line("Swap with", others, "→ {board.name_of(:day(other))}")
+}
+
 fn match_count<T>(found: Search<T>) -> Text { "{found.at + 1} of {found.matches.size}" }
 
 fn search_line<T>(title: Str, found: Search<T>, chosen: Str) {
   ui.row(gap: 2, () => {
     ui.label("{title}: {found.typed}_", style: Style { bold: true })
     if found.matches.is_empty() {
-      ui.label("no match", style: warning)
+      if not found.typed.is_empty() { ui.label("no match", style: warning) }
     } else {
       ui.label(match_count(found))
       ui.label(chosen, style: Style { color: :cyan, bold: true })
