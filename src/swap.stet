@@ -3,6 +3,11 @@ part of board
 
 pub data Swap { first: Id<Day>, second: Id<Day> }
 
+// Returns none for the shelf, and for a day that isn't one of the two.
+fn Swap.other_day(self, home: Id<Day>?) -> Id<Day>? {
+  if home == @first { @second } else if home == @second { @first } else { none }
+}
+
 // Where the swap takes the strips that are in a place.
 pub spec fn Swap.destination(self, from: Place) -> Place {
   if from == :day(@first) {
@@ -37,6 +42,17 @@ pub fn Board.has_nothing_to_swap(self, swap: Swap) -> Bool {
     or @homes.members_of(swap.first).is_empty() and @homes.members_of(swap.second).is_empty()
 }
 
+// Returns everyone who would clash on either day after a swap, in number order.
+pub fn Board.clashes_after(self, swap: Swap) -> List<Int> {
+  var away = NumberSet.new()
+  for strip in @order {
+    other = swap.other_day(@homes.owner_of(strip)) else continue
+    for number in @clashes(strip, :day(other)) { away.add(number) }
+  }
+
+  away.numbers
+}
+
 // Makes a swap unless a locked day is in its way. The same swap takes it back.
 pub fn Board.swap(edit self, swap: Swap) {
   require @days.has(swap.first) and @days.has(swap.second)
@@ -50,11 +66,6 @@ pub fn Board.swap(edit self, swap: Swap) {
 
   // `order` is left alone, so each day's strips arrive in the order that they had.
   for strip in @order {
-    home = @homes.owner_of(strip)
-    if home == swap.first {
-      @homes.put(swap.second, strip)
-    } else if home == swap.second {
-      @homes.put(swap.first, strip)
-    }
+    if swap.other_day(@homes.owner_of(strip)) is some(other) { @homes.put(other, strip) }
   }
 }

@@ -5,7 +5,7 @@ import unicode
 import extra/term_ui as ui
 import extra/tui { Frame, Style }
 import ./app { App }
-import ./board { Board, Day, Place, Scene, Section }
+import ./board { Board, Day, Place, Scene, Section, Swap }
 import ./grid { CastRow, Grid, total_titles }
 import ./grid_cursor { GridCursor }
 import ./keys
@@ -20,6 +20,7 @@ const number_columns = 4
 const max_cast_columns = 20
 const length_columns = 6
 const max_away_lines = 8
+const max_message_lines = 3
 
 const muted = Style { dim: true }
 const warning = Style { color: :red, bold: true }
@@ -252,8 +253,8 @@ fn status_line(app: App) {
 
 fn warning_lines(text: Str) { message_lines(text, warning) }
 
-fn message_lines(text: Str, style: Style) {
-  ui.column(height: :at_most(3), () => ui.text(text, style: style))
+fn message_lines(text: Str, style: Style, max_lines: Size = max_message_lines) {
+  ui.column(height: :at_most(max_lines), () => ui.text(text, style: style))
 }
 
 fn prompt(app: App) {
@@ -264,7 +265,7 @@ fn prompt(app: App) {
     :finding(strips) => search_line("Find", strips, "")
     :holding(_) => ui.label("Type a day's name to send the strip there.", style: muted)
     :sending(strip, places) => send_prompt(app.board(), strip, places)
-    :swapping(_, others) => swap_prompt(app.board(), others)
+    :swapping(day, others) => swap_prompt(app.board(), day, others)
     :mending(_) => ui.label("")
     :confirming_undo =>
       warning_lines("Undoing this saves your old board over the one that was loaded. Go on? (y/n)")
@@ -273,26 +274,31 @@ fn prompt(app: App) {
 
 fn send_prompt(board: Board, strip: Id<Scene>, places: Search<Place>) {
   place = places.chosen() else return search_line("Send to", places, "")
-  chosen = "→ {board.name_of(place)}"
   away = away_sentence(board, board.clashes(strip, place))
-    else return search_line("Send to", places, chosen)
+  destination_line("Send to", places, board.name_of(place), away, max_message_lines)
+}
+
+fn swap_prompt(board: Board, day: Id<Day>, others: Search<Id<Day>>) {
+  other = others.chosen() else return search_line("Swap with", others, "")
+  away = away_sentence(board, board.clashes_after(Swap { first: day, second: other }))
+  destination_line("Swap with", others, board.name_of(:day(other)), away, max_away_lines)
+}
+
+fn destination_line<T>(title: Str, found: Search<T>, name: Str, away: Text?, max_lines: Size) {
+  chosen = "→ {name}"
+  names = away else return search_line(title, found, chosen)
 
   // If the warning has no room on the prompt's line, it goes below, so that neither is cut.
-  whole = "Send to: {places.typed}_  {match_count(places)}  {chosen}  {away}"
+  whole = "{title}: {found.typed}_  {match_count(found)}  {chosen}  {names}"
   ui.with_size(height: :fit, (columns, _) => {
     fits = tui.display_width(whole) <= columns
     ui.row(gap: 2, () => {
-      search_line("Send to", places, chosen)
-      if fits { ui.label(away, style: warning) }
+      search_line(title, found, chosen)
+      if fits { ui.label(names, style: warning) }
     })
 
-    if not fits { warning_lines(away) }
+    if not fits { message_lines(names, warning, max_lines) }
   })
-}
-
-fn swap_prompt(board: Board, others: Search<Id<Day>>) {
-  other = others.chosen() else return search_line("Swap with", others, "")
-  search_line("Swap with", others, "→ {board.name_of(:day(other))}")
 }
 
 fn match_count<T>(found: Search<T>) -> Text { "{found.at + 1} of {found.matches.size}" }

@@ -923,3 +923,50 @@ test "an undo, an edit, a load or the grid ends the swap's prompt" {
 
   expect screen.app.mode is :browsing
 }
+
+test "the swap's prompt warns of a clash on either day, and of no other" {
+  (from, typed, line) = each(
+    (0, "wed", "Swap with: wed_  1 of 1  → Wed  Away: Elias."),
+    (2, "mon", "Swap with: mon_  1 of 1  → Mon  Away: Elias."),
+    (0, "tue", "Swap with: tue_  1 of 1  → Tue"),
+    (2, "fri", "Swap with: fri_  1 of 1  → Fri"),
+  )
+  var screen = rainy_screen()
+  expect screen.press(swap_from(from) + typed).lines().has(line)
+}
+
+type CastNumber = Int where 8 <= it <= 11
+type CastNumbers = List<CastNumber> where it.size <= 4
+
+// Who's away on a day, and the cast of its two strips.
+type DayPlan { away: CastNumbers, casts: [CastNumbers; 2] }
+
+test "a swap warns of all who then clash on the two days, each once and in number order" (
+  plans: [DayPlan; 3],
+) {
+  var text = ""
+  for at, plan in plans {
+    text.add("day Day {at}\n")
+    for number in plan.away { text.add("away {number}\n") }
+    for row, cast in plan.casts {
+      text.add("{at}{row} | Hall | {cast.map(number => "{number}").join(" ")} | 1\n")
+    }
+  }
+
+  (from, to) = each((0, 2), (2, 1), (1, 1))
+  clashing = [8, 9, 10, 11].filter(number => [(from, to), (to, from)].any(((was, now)) => {
+    plans[now].away.has(number) and plans[was].casts.any(cast => cast.has(number))
+  }))
+
+  names = clashing.map(number => "cast {number}").join(", ")
+  ending = if clashing.is_empty() { "→ Day {to}" } else { "→ Day {to}  Away: {names}." }
+  var screen = Screen.new(board_text.read(text))
+  expect screen.press(swap_from(from) + "{to}").lines().any(line => line.ends_with(ending))
+}
+
+test "a swap names a large cast who are away, below its prompt" {
+  cast = List.filled_by(50, at => "{at + 1}").join(", ")
+  var screen = Screen.new(board_text.read("day Mon\n1 | Hall | {cast} | 1\nday Tue\naway {cast}"))
+  shown = screen.press(swap_from(0) + "tue")
+  expect shown.contains("→ Tue\nAway: cast 1,") and shown.contains("50.")
+}
