@@ -20,8 +20,9 @@ fn main() {
   program.press("Ask about the boat\r0\r", "The board is updated.")
   wait_for_save("shelf\n# Ask about the boat\n")
 
-  // The user is told where a failed editor left their text.
-  program.press("\x05", "Your note?")
+  // The user is told where a failed editor left their text. The first editor's prompt is still on
+  // the terminal, so this waits for one below it.
+  program.press("\x05", "0\nYour note?")
   program.press("Check the tide\r1\r", "The editor failed. Your text is in")
   if not program.quit().contains("stripboard: The editor failed.") {
     panic("it didn't say so again")
