@@ -24,6 +24,10 @@ fn main() {
   program.press("\r" + "\x1b[C".repeat(50), "Day 2000 is locked")
   program.press("\x1a".repeat(51), "nothing to undo")
   program.press("", "Day 1913: 10 strips, 13 6/8 pg")
+  program.press("\r\x1b[C\rday 1950", "→ Day 1950")
+  program.press("\r", "Swapped Day 1914 and Day 1950.")
+  wait_for_save("day Day 1914\n19491 ")
+  program.press("\rday 1\r", "Day 100 is locked")
   program.press("\x05", "The board is updated.")
   wait_for_save("# Still here")
   program.press("o'hara's", "Find: o'hara's_  1 of 1")

@@ -30,5 +30,10 @@ fn main() {
   program.press("\x1b[B".repeat(50) + " ", "cast 51 is away on Day 1051.")
   program.press("", "{(hold_days - 2).with_noun("hold day", "hold days")} in all")
   wait_for_save("day Day 1051\naway 51\n")
+
+  // Day 1 has characters 1 and 2000, and the first is away on day 1000.
+  program.press("\x0f\x1b[H\rday 1000", "→ Day 1000  Away: Mara.")
+  program.press("\r", "Swapped Day 1 and Day 1000. Hold days: {hold_days - 2} → {hold_days - 1}.")
+  wait_for_save("day Day 1\n9991 ")
   _ = program.quit()
 }
