@@ -78,6 +78,17 @@ pub spec fn App.has_sent(self, earlier: App, strip: Id<Scene>, to: Place) -> Boo
   @has_moved(earlier, strip, before.last_slot(strip, to))
 }
 
+// True if the days have traded strips as one change, or else nothing has changed, because there's
+// nothing to swap or a lock is in the way.
+pub spec fn App.has_swapped(self, earlier: App, swap: Swap) -> Bool {
+  before = earlier.history.board
+  if before.swap_moves_nothing(swap) or before.is_swap_blocked(swap) {
+    return identical(@history, earlier.history)
+  }
+
+  before.trades_strips(swap, @history.board) and @history.follows(earlier.history)
+}
+
 pub fn App.new(take board: Board) -> App {
   listed = Layout.of(board)
   cursor = listed.rows.find_where(row => row is :strip(_)) else 0
@@ -259,6 +270,8 @@ fn App.try_move(edit self, move: Move, news: Str = "") -> Bool {
 
 // Gives each day the other's strips, and ends the prompt unless a lock refuses.
 pub fn App.swap(edit self, swap: Swap) {
+  claim @has_swapped(old self, swap)
+
   if @board().has_nothing_to_swap(swap) {
     @browse()
     @notice = :news("Nothing to swap.")
@@ -271,6 +284,7 @@ pub fn App.swap(edit self, swap: Swap) {
     return
   }
 
+  proof board.swap_trades_strips(old @history.board, swap, @history.board)
   @layout = Layout.of(@history.board)
   @browse()
   @select(:banner(:day(swap.first)))

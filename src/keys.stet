@@ -51,6 +51,14 @@ pub fn handle(edit app: App, event: Event) -> Bool {
     app.has_sent(old app, strip, place)
   }
 
+  // At a swap's prompt, Enter swaps with the chosen day. Without one, it changes nothing.
+  claim if event is :key(:enter, _) and old app.mode is :swapping(day, others) {
+    match others.chosen() {
+      some(other) => app.has_swapped(old app, Swap { first: day, second: other })
+      none => identical(app.history, old app.history)
+    }
+  }
+
   // No key changes the board while an edit waits to be mended, and only Ctrl-D discards that edit.
   claim if old app.mode is :mending(draft) {
     identical(app.history, old app.history)
@@ -226,6 +234,11 @@ fn while_sending(edit app: App, strip: Id<Scene>, places: Search<Place>, key: Ke
 
 fn while_swapping(edit app: App, day: Id<Day>, others: Search<Id<Day>>, key: Key) {
   proved require app.grid_cursor is none
+  claim if key is :enter and others.chosen() is some(other) {
+    app.has_swapped(old app, Swap { first: day, second: other })
+  } else {
+    identical(app.history, old app.history)
+  }
 
   match key {
     :char(letter) => app.name_other_day(day, "{others.typed}{letter}")

@@ -26,6 +26,14 @@ pub fn NumberSet.add(edit self, number: Int) {
   if @numbers.get(at) != number { @numbers.insert(at, number) }
 }
 
+pub fn NumberSet.extend(edit self, numbers: [Int]) {
+  claim every number: Int {
+    @numbers.has(number) == (numbers.has(number) or (old @numbers).has(number))
+  }
+
+  for number in numbers { @add(number) }
+}
+
 // Returns this set with the number in it, or without.
 pub fn NumberSet.marked(self, number: Int, is_member: Bool) -> NumberSet {
   claim every other: Int {

@@ -37,17 +37,68 @@ pub spec fn Board.swap_leads_to(self, swap: Swap, after: Board) -> Bool {
     and every strip: Id<Scene> { after.place_of(strip) == swap.destination(@place_of(strip)) }
 }
 
+// True if each day has the other's strips on `after`, in the order that they had. Every other place
+// has its own, and the days and scenes themselves are as they were, with their notes and away days.
+pub spec fn Board.trades_strips(self, swap: Swap, after: Board) -> Bool {
+  after.strips_in(:day(swap.first)) == @strips_in(:day(swap.second))
+    and after.strips_in(:day(swap.second)) == @strips_in(:day(swap.first))
+    and every place: Place {
+      place == :day(swap.first)
+        or place == :day(swap.second)
+        or after.strips_in(place) == @strips_in(place)
+    }
+    and identical(after, Board { ..self, homes: after.homes })
+}
+
+pub proof fn swap_trades_strips(before: Board, swap: Swap, after: Board) {
+  require before.swap_leads_to(swap, after)
+  claim before.trades_strips(swap, after)
+
+  prove every place: Place {
+    after.strips_in(swap.destination(place)) == before.strips_in(place)
+  } by {
+    filter_same(
+      before.order,
+      strip => after.place_of(strip) == swap.destination(place),
+      strip => before.place_of(strip) == place,
+    )
+  }
+}
+
+pub spec fn Board.swap_moves_nothing(self, swap: Swap) -> Bool {
+  every strip: Id<Scene> { swap.destination(@place_of(strip)) == @place_of(strip) }
+}
+
 pub fn Board.has_nothing_to_swap(self, swap: Swap) -> Bool {
+  claim result == @swap_moves_nothing(swap)
+
   swap.first == swap.second
     or @homes.members_of(swap.first).is_empty() and @homes.members_of(swap.second).is_empty()
 }
 
+// True if the strip has that character, and the swap takes it to a day when they're away.
+pub spec fn Board.brings_clash(self, swap: Swap, strip: Id<Scene>, number: Int) -> Bool {
+  @scenes.get(strip) is some(scene)
+    and scene.cast.has(number)
+    and (@place_of(strip) == :day(swap.first) and @is_away(number, :day(swap.second))
+      or @place_of(strip) == :day(swap.second) and @is_away(number, :day(swap.first)))
+}
+
 // Returns everyone who would clash on either day after a swap, in number order.
 pub fn Board.clashes_after(self, swap: Swap) -> List<Int> {
+  require @days.has(swap.first) and @days.has(swap.second)
+  claim every number: Int {
+    result.has(number) == @order.any(strip => @brings_clash(swap, strip, number))
+  }
+
   var away = NumberSet.new()
-  for strip in @order {
+  for at, strip in @order {
+    invariant every number: Int {
+      away.numbers.has(number) == @order[..at].any(done => @brings_clash(swap, done, number))
+    }
+
     other = swap.other_day(@homes.owner_of(strip)) else continue
-    for number in @clashes(strip, :day(other)) { away.add(number) }
+    away.extend(@clashes(strip, :day(other)))
   }
 
   away.numbers
@@ -65,7 +116,12 @@ pub fn Board.swap(edit self, swap: Swap) {
   if @lock_between(:day(swap.first), :day(swap.second)) is some(day) { fail Locked { day } }
 
   // `order` is left alone, so each day's strips arrive in the order that they had.
-  for strip in @order {
+  for at, strip in @order {
+    invariant every id: Id<Scene> {
+      from = (old self).place_of(id)
+      @place_of(id) == if @order[..at].has(id) { swap.destination(from) } else { from }
+    }
+
     if swap.other_day(@homes.owner_of(strip)) is some(other) { @homes.put(other, strip) }
   }
 }
