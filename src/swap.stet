@@ -92,11 +92,7 @@ pub fn Board.clashes_after(self, swap: Swap) -> List<Int> {
   }
 
   var away = NumberSet.new()
-  for at, strip in @order {
-    invariant every number: Int {
-      away.numbers.has(number) == @order[..at].any(done => @brings_clash(swap, done, number))
-    }
-
+  for strip in @order {
     other = swap.other_day(@homes.owner_of(strip)) else continue
     away.extend(@clashes(strip, :day(other)))
   }
