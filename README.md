@@ -14,7 +14,7 @@ press Ctrl-E.
 | Key | What it does | While a strip is picked up |
 |-|-|-|
 | letters, digits | Jump to a scene number, set or character | Name a day, or the shelf |
-| Enter | Pick up the strip | Send it to the named day, or put it down |
+| Enter | Pick up the strip, or on a day's banner, swap that day | Send it to the named day, or put it down |
 | ↑ ↓ | Select a row, or another match | Move it past one strip or banner |
 | ← → | Go to the day before or after | Move it to the day before or after |
 | Esc | End the search | Put it down |
@@ -39,6 +39,18 @@ inside at night and green for outside at night. A `*` marks one that has notes.
 A search for a strip or a day ignores case and accents, and takes ' ‘ and ’ for one another, so
 `o'brien` finds O’Brien. Other spellings don't match: `straße` doesn't find STRASSE, nor `coeur`
 Cœur.
+
+## Swapping two days
+To trade an outside day for an inside one, press Enter on one day's banner. At "Swap with:", type
+the other's name, as you would to send a strip there. The shelf isn't offered. The prompt warns of
+everyone who would clash on either day afterwards, as in "Away: Mara, Elias."
+
+Enter gives each day the other's strips, in the order that they had and with their notes, and Esc
+gives up. A day's name, notes and away days stay with its date, and one of the days may be empty.
+The message gives any change in hold days, and the whole swap is one step to undo or redo.
+
+No strip may go into, out of or across a locked day, so a swap is refused if either day is locked,
+or any day between them. The message names that day, and nothing changes.
 
 ## Who works, waits and is away
 A strip clashes if any of its cast is away on its day. That stops nothing, but the strip and its day
@@ -130,6 +142,16 @@ redoing a change is also proved not to panic, for the first 2^63 changes, though
   day. That the prompt shows that day, and that the held strip is the one at the cursor, are only
   tested.
 
+**Swaps**
+- At "Swap with:", Enter gives each of the two days the other's strips, in the order that they had.
+  Every other day and the shelf keep theirs, and no strip's notes, or day's name, notes, lock or
+  away days, change.
+- It changes nothing at all if no day is chosen, if no strip would move, or if either day or one
+  between them is locked, and only then. That the prompt shows the chosen day, that the other is
+  the one at the cursor, and the messages, are only tested.
+- Those who are found to clash after a swap are exactly the cast of either day's strips who are
+  away on the other day. Their order, and drawing their names, are only tested.
+
 **Edits**
 - An edit is accepted only if every locked day is still there, no scene has gone into, out of or
   across one, and no day's name is on the other side of one, however many lines were changed. Any
@@ -150,8 +172,8 @@ redoing a change is also proved not to panic, for the first 2^63 changes, though
   and drawing their names and each `!`, are only tested.
 
 **Undo**
-- Each move, lock, away day, edit and load that changes the board is one step to undo. Any run of
-  undo and redo gives exactly the board that there was at that step: its days, locks, away days,
+- Each move, swap, lock, away day, edit and load that changes the board is one step to undo. Any run
+  of undo and redo gives exactly the board that there was at that step: its days, locks, away days,
   scenes and notes, and the order of every day and of the shelf.
 - Undo is refused only at the first board, and redo only at the latest. No lock stops either. That
   Ctrl-Y redoes is only tested.
@@ -172,12 +194,12 @@ redoing a change is also proved not to panic, for the first 2^63 changes, though
   written as the same text.
 - That every note is saved below the line that it was written under, and that the help never
   becomes one.
-- The Day Out of Days, its totals, its CSV and the hold days that a move announces. The cells and
-  totals are compared with a plain model, for every way that a character can spend five days, and
-  on the screen after runs of moves, away days, edits, loads, undo and redo.
+- The Day Out of Days, its totals, its CSV and the hold days that a move or a swap announces. The
+  cells and totals are compared with a plain model, for every way that a character can spend five
+  days, and on the screen after runs of moves, swaps, away days, edits, loads, undo and redo.
 - The order in which days are offered, which is compared with a plain model.
 - Searching, the other keys and what's drawn, on boards of up to 20,000 scenes. Each row and total
-  is read off the screen after runs of moves, locks, edits, loads, undo and redo.
+  is read off the screen after runs of moves, swaps, locks, edits, loads, undo and redo.
 - Saving, with a failing disk and with two programs that save at once, and that unsaved work is
   printed and copied at the end.
 
