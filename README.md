@@ -123,77 +123,82 @@ if your terminal was closed, and do so before a restart, which may empty that fo
 Each proof is about the calls that return, and assumes the claims of Stet's libraries. Undoing or
 redoing a change is also proved not to panic, for the first 2^63 changes, though showing it isn't.
 
+No proof covers what you see on the screen. So it's only tested that the "chosen day" below is the
+one that the prompt shows, that a move or a swap starts from the row at the cursor, and that the
+messages, page counts, names and each `!` are drawn correctly.
+
 **The board**
 - Every scene is listed exactly once, on one day or on the shelf.
 - Each day's total is the exact sum of its strips' eighths.
 - The strips and page counts that the screen is drawn from match the board after every change, undo
-  and redo. Drawing them is only tested.
+  and redo.
 - A length that's printed reads back as the same length.
 
 **Moves**
 - A move never takes a strip into, out of or across a locked day, and only such a lock refuses one.
-  The shelf has no date, so a move to it or from it crosses no day.
+  The shelf has no date, so two moves, to the shelf and off it, can take a strip past a locked day.
 - A move puts the strip where it was sent, and leaves every other strip in its place and order. One
   that's refused changes nothing.
 - Unless a lock refuses, ↑ and ↓ take the held strip past one strip, or from the end of its day to
   the near end of the next day that way. ← and → make it the last strip of the day before or after.
   No arrow takes it off the calendar, onto the shelf or off the shelf.
 - Unless a lock refuses or the strip is already there, Enter makes it the last strip of the chosen
-  day. That the prompt shows that day, and that the held strip is the one at the cursor, are only
-  tested.
+  day.
 
 **Swaps**
 - At "Swap with:", Enter gives each of the two days the other's strips, in the order that they had.
-  Every other day and the shelf keep theirs, and no strip's notes, or day's name, notes, lock or
-  away days, change.
-- It changes nothing at all if no day is chosen, if no strip would move, or if either day or one
-  between them is locked, and only then. That the prompt shows the chosen day, that the other is
-  the one at the cursor, and the messages, are only tested.
-- Those who are found to clash after a swap are exactly the cast of either day's strips who are
-  away on the other day. Their order, and drawing their names, are only tested.
+  Every other day and the shelf keep theirs. Each strip keeps its notes, and each day keeps its
+  name, notes, lock and away days.
+- Enter swaps unless no day is chosen, no strip would move, or either day or one between them is
+  locked. In those cases it changes nothing at all.
 
 **Edits**
 - An edit is accepted only if every locked day is still there, no scene has gone into, out of or
-  across one, and no day's name is on the other side of one, however many lines were changed. Any
-  edit that reads as a board and keeps to that is accepted. Days are matched by name and scenes by
-  number, so a day with a new name or a scene with a new number counts as a new one. "Across" goes
-  by the order of the headings, and not by the dates in their names, which the program doesn't read.
-  Reading the text into a board is only tested.
-- No other change gets round a lock, apart from Ctrl-R, which takes the file with its own locks, and
-  undo and redo, which put back an earlier or later board with the locks that it had.
-- An edit that's refused is kept whole. No key changes the board then, and only Ctrl-D discards it.
+  across one, and no day's name has gone across one. Any edit that reads as a board and keeps to
+  that is accepted.
+- That rule knows a day by its name and a scene by its number, and goes by the order of the
+  headings, since the program doesn't read dates. So a renamed day or a renumbered scene counts as a
+  new one, and can be on either side of a lock.
+- Every other change keeps to the same rule, apart from Ctrl-R, undo and redo. Ctrl-R takes the file
+  with its own locks, and undo and redo put back a board with the locks that it had.
+- An edit that's refused is kept whole while the program runs. No key changes the board then, and
+  only Ctrl-D discards it. That the editor opens again with that text is only tested.
+- These proofs start from the text that the program has read from the editor. Have your editor save
+  as UTF-8, or characters such as é and £ become �, with no warning.
 
 **Away days**
 - Space in the grid moves no strip and changes no lock. Apart from it, undo, redo, Ctrl-E and
   Ctrl-R, no key changes the board from there. That Space marks the selected cell is only tested.
 - Ctrl-O shows the grid or leaves it, unless a question or a refused edit is waiting. No strip is
   held, and no search goes on, behind the grid.
-- Those who are found to clash on a day are exactly the strip's cast who are away then. Their order,
-  and drawing their names and each `!`, are only tested.
+- The characters who are found to clash are exactly those of a strip's cast who are away on the day
+  in question. For a swap, they're those of either day's strips who are away on the other day. Their
+  order is only tested.
 
 **Undo**
 - Each move, swap, lock, away day, edit and load that changes the board is one step to undo. Any run
   of undo and redo gives exactly the board that there was at that step: its days, locks, away days,
   scenes and notes, and the order of every day and of the shelf.
-- Undo is refused only at the first board, and redo only at the latest. No lock stops either. That
-  Ctrl-Y redoes is only tested.
-- Unless an edit waits to be mended, Ctrl-Z asks if the next step to undo is a load, even one that
-  was redone, and otherwise undoes that step, and no other key asks.
-- No key undoes a load but a `y` to that question. While it waits, no other key changes the board,
-  undo or redo, and only `n` and Esc end it. That it's shown, that `y` ends it, and that Ctrl-E
+- No lock stops undo or redo. They go back as far as the first board, and forward to the latest.
+  That Ctrl-Y redoes is only tested.
+- Ctrl-Z undoes one step, unless a refused edit is waiting. If that step is a load, even one that
+  was redone, it asks first. No other key brings up that question.
+- Only a `y` to that question undoes a load. While it waits, no other key changes the board or what
+  can be undone and redone, and only `n` and Esc dismiss it. That `y` ends it, and that Ctrl-E
   doesn't open the editor meanwhile, are only tested.
 
 **Saving**
-- Every change, undo and redo raises the board's revision. A try at saving ends with that revision
-  saved, or with a warning set. When it's tried, and what it writes, are only tested.
+- Every change, undo and redo is counted, which is how the program knows that a save is due. A try
+  at saving leaves the latest board saved, or sets a warning. When it's tried, what it writes, and
+  that it spares someone else's save, are only tested.
 - Ctrl-R loads no board in place of yours if the file is missing or can't be opened.
 
 ## What's only tested
 - That text is read as the board that it describes, and that a whole board survives being written
   and read, with its away days. An edit or a load is taken to change nothing if its board would be
   written as the same text.
-- That every note is saved below the line that it was written under, and that the help never
-  becomes one.
+- That every note is saved below the character, day or strip that it's about, and that the help
+  never becomes one. A note below an `away` line is about the day.
 - The Day Out of Days, its totals, its CSV and the hold days that a move or a swap announces. The
   cells and totals are compared with a plain model, for every way that a character can spend five
   days, and on the screen after runs of moves, swaps, away days, edits, loads, undo and redo.
