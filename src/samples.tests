@@ -116,3 +116,20 @@ pub const rainy_week = """
   6 | EXT. BOAT - DAY | 1 | 1
 
   """
+
+// Thursday is locked, Zoë is away on Friday, and two lines aren't ASCII.
+pub const cafe_week = """
+  cast 1 Mara
+  cast 2 Zoë
+  day Mon
+  # Crew call 07:00 at the café
+  1 | INT. KITCHEN - DAY | 1, 2 | 1
+  day Tue
+  2 | EXT. PIER - DAY | 1 | 1
+  locked day Thu
+  3 | INT. BAR - NIGHT | 2 | 1
+  day Fri
+  away 2
+  4 | EXT. CLIFF - DAY | 1 | 1
+
+  """

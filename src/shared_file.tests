@@ -1,7 +1,7 @@
 // These tests work in the real main, a key at a time, while someone else changes its file.
 import tasks
 import extra/tui
-import server/scenarios { HostProcess, read_file, start_command, write_file }
+import server/scenarios { HostProcess, main_host, read_file, start_command, write_file }
 import ./board_text
 import ./main
 import ./samples
@@ -137,5 +137,107 @@ test "a swap is saved with each note below its owner, and --cast follows it" wit
     _ = press(program, undo + "\x1b[C".repeat(3) + "\rtue\r" + quit)
     expect scenarios.run_command("--cast week.board").stdout.lines()[1..]
       == ["1,Mara,SW,,WF,,,2,0,1", "2,Elias,SW,,X,WF,,2,0,0"]
+  })
+}
+
+const was_copied = "Your unsaved board was copied"
+
+// It only stays open for a second, and `edit_text` types for its user.
+fn editor(_program: Str) -> u8 {
+  _ = tasks.sleep(1s)
+  0
+}
+
+// Runs a scene that has that editor, and an empty $TMPDIR.
+fn with_editor(scene: fn()) {
+  settings = ["VISUAL=editor", "TMPDIR=/tmp/mine"]
+  scenarios.run(main.main, autostart: false, settings: settings, other_programs: editor, () => {
+    main_host().edit_disk(disk => disk.folders["/tmp/mine"] = true)
+    scene()
+  })
+}
+
+fn files_named(part: Str) -> List<Text> {
+  main_host().edit_disk(disk => disk.files.keys().filter(name => name.contains(part)))
+}
+
+fn text_in(file: Str) -> Text { read_file(file) else panic("there's no such file") }
+
+// Returns the screen a second after the editor has closed.
+fn edit_text(program: HostProcess, change: fn(Str) -> List<u8>) -> Text {
+  program.type_text("\x05")
+  _ = tasks.sleep(500ms)
+  [draft] = files_named("draft.board") else panic("the editor isn't open")
+  write_file(draft, change(text_in(draft)))
+  _ = tasks.sleep(500ms)
+  press(program, "")
+}
+
+// Puts the note at the end of Tuesday, which at first is below scene 2.
+fn with_note(text: Str, note: Str) -> Text {
+  text.replace("\n\nlocked day Thu", "\n       # {note}\n\nlocked day Thu")
+}
+
+fn add_note(program: HostProcess, note: Str) -> Text {
+  edit_text(program, text => with_note(text, note).into_bytes())
+}
+
+fn my_board() -> Text {
+  with_note(board_text.write(board_text.read(samples.cafe_week)), "Mine")
+}
+
+fn someone_adds_note(note: Str) { write_file("week.board", file_text() + "# {note}\n") }
+
+fn copies() -> List<Text> { files_named("/stripboard-") }
+
+fn quit_from(program: HostProcess) -> Int? {
+  program.type_text(quit)
+  program.wait_for_exit(5s)
+}
+
+test "Ctrl-R copies a board that couldn't be saved, and says so then and at the end"
+    with scenarios {
+  with_editor(() => {
+    program = start_on(samples.cafe_week)
+    someone_adds_note("Theirs")
+    expect add_note(program, "Mine").contains("Not saved:")
+
+    shown = press(program, reload)
+    expect shown.contains(was_copied) and not shown.contains("Not saved:")
+    expect copies().map(name => text_in(name)) == [my_board()]
+    expect press(program, undo).contains(question)
+
+    expect quit_from(program) == 0 and file_text() == samples.cafe_week + "# Theirs\n"
+    expect copies().size == 1 and program.terminal_output().contains("copied to {copies()[0]}")
+  })
+}
+
+test "Ctrl-R loads nothing if no copy can be kept" with scenarios {
+  with_editor(() => {
+    program = start_on(samples.cafe_week)
+    someone_adds_note("Theirs")
+    _ = add_note(program, "Mine")
+    main_host().edit_disk(disk => _ = disk.folders.swap_remove("/tmp/mine"))
+
+    shown = press(program, reload)
+    expect shown.contains("No copy could be kept") and shown.contains("no such file or folder")
+    expect shown.contains("PIER - DAY *") and shown.contains("Not saved:")
+
+    expect quit_from(program) == 1 and file_text() == samples.cafe_week + "# Theirs\n"
+    expect program.terminal_output().replace("\r", "").contains(my_board())
+  })
+}
+
+test "Ctrl-R saves a move that's waiting, and with nothing unsaved makes no copy" with scenarios {
+  with_editor(() => {
+    program = start_on(samples.cafe_week)
+    expect press(program, "\rtue\r" + reload).contains("Tue: 2 strips, 2 pg · Scene 1")
+    expect file_outline() == "Mon:; Tue: 2 1; Thu!: 3; Fri: 4; Shelf:"
+    expect press(program, undo).contains("Undone. Scene 1 is on Mon.")
+
+    someone_adds_note("Theirs")
+    shown = press(program, reload)
+    expect shown.contains("The file is loaded.") and not shown.contains(was_copied)
+    expect quit_from(program) == 0 and copies().is_empty()
   })
 }
