@@ -58,6 +58,14 @@ fn State.save_changes(edit self, path: Path) {
 fn State.reload(edit self, path: Path) {
   // The user's board only gives way to one that was really read.
   claim before App.load(_, _) { io.read_text returned _ }
+  // And only once it's in a file: the board's own, or a copy.
+  claim before App.load(app, _) {
+    app.history.revision == old @saved_revision
+      or BoardFile.save(board: app.history.board) returned _
+      or any io.save_new_private(_, bytes, _) returned _ {
+        bytes == board_text.write(app.history.board).bytes
+      }
+  }
 
   (file, board) = board_file.open(path) catch e {
     @app.notice = :warning("Can't load the file: {e}")
@@ -181,6 +189,9 @@ fn main() -> u8 {
     user.any_editor,
     terminal.Screen.release_while,
   ]
+
+  // The only way to load a board is the one that looks after unsaved work.
+  claim never uses App.load except [State.reload]
 
   options = cli.read<Options>("stripboard") catch e { return cli.report(e) }
   path = options.file.path()

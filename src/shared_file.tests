@@ -163,14 +163,13 @@ fn files_named(part: Str) -> List<Text> {
 
 fn text_in(file: Str) -> Text { read_file(file) else panic("there's no such file") }
 
-// Returns the screen a second after the editor has closed.
-fn edit_text(program: HostProcess, change: fn(Str) -> List<u8>) -> Text {
+// Returns just after the editor has closed, before any save.
+fn edit_text(program: HostProcess, change: fn(Str) -> List<u8>) {
   program.type_text("\x05")
   _ = tasks.sleep(500ms)
   [draft] = files_named("draft.board") else panic("the editor isn't open")
   write_file(draft, change(text_in(draft)))
-  _ = tasks.sleep(500ms)
-  press(program, "")
+  _ = tasks.sleep(550ms)
 }
 
 // Puts the note at the end of Tuesday, which at first is below scene 2.
@@ -178,8 +177,10 @@ fn with_note(text: Str, note: Str) -> Text {
   text.replace("\n\nlocked day Thu", "\n       # {note}\n\nlocked day Thu")
 }
 
+// Returns the screen a second after the editor has closed.
 fn add_note(program: HostProcess, note: Str) -> Text {
   edit_text(program, text => with_note(text, note).into_bytes())
+  press(program, "")
 }
 
 fn my_board() -> Text {
@@ -239,5 +240,45 @@ test "Ctrl-R saves a move that's waiting, and with nothing unsaved makes no copy
     shown = press(program, reload)
     expect shown.contains("The file is loaded.") and not shown.contains(was_copied)
     expect quit_from(program) == 0 and copies().is_empty()
+  })
+}
+
+// A note that's followed at once by Ctrl-R is still waiting to be saved.
+type Happening = my_note | my_note_and_reload | my_reload | their_note | denied(Bool)
+type Happenings = List<Happening> where it.size <= 8
+
+test "whatever is loaded, each note ends up in the file, or in a copy that's named" (
+  happenings: Happenings,
+) with scenarios {
+  with_editor(() => {
+    program = start_on(samples.cafe_week)
+    var mine = List<Text>(), theirs = List<Text>()
+    for at, happening in happenings {
+      (note, copy_count) = ("Note {at}.", copies().size)
+      if happening is :my_note | :my_note_and_reload {
+        mine.push(note)
+        edit_text(program, text => with_note(text, note).into_bytes())
+      }
+
+      match happening {
+        :my_note => _ = press(program, "")
+        :my_reload | :my_note_and_reload => {
+          expect press(program, reload).contains(was_copied) == (copies().size > copy_count)
+        }
+        :their_note => {
+          theirs.push(note)
+          someone_adds_note(note)
+        }
+        :denied(is_denied) =>
+          main_host().edit_disk(disk => disk.denied = if is_denied { ["week.board"] } else { [] })
+      }
+    }
+
+    expect quit_from(program) is not none
+    named = copies().filter(name => program.terminal_output().contains(name))
+    expect named == copies() and theirs.all(note => file_text().contains(note))
+    for note in mine {
+      expect file_text().contains(note) or named.any(name => text_in(name).contains(note))
+    }
   })
 }
