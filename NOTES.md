@@ -24,6 +24,7 @@ None.
 13. Away days survive a save, and a file that an older version saved gains no notes.
 14. A swap happens whole or not at all, and leaves every other day and the shelf as they were.
 15. In a swap, each strip keeps its notes, and each day keeps its own notes and away days.
+16. Unsaved work that Ctrl-R replaces is always in a copy, and the user is told so.
 
 ## Other rules
 - The shelf has no date, so a move to it or from it crosses no day. Two moves, to the shelf and then
@@ -37,6 +38,8 @@ None.
 - A capital `Y` or `N` is no answer to undoing a load. The question puts down a held strip and ends
   a search, whatever the answer.
 - A Ctrl-R that finds the same board isn't a step to undo, so Ctrl-Z doesn't stop there to ask.
+- Ctrl-R makes no copy if the file can't be loaded, since the board then stays. Otherwise it copies
+  a board whose last change wasn't saved, even if the file turns out to have the same board.
 - In a search for a strip, each word has to match within the scene's number, its set or one
   character's name. Case and accents are ignored, and an exact scene number comes first.
 - Text that's pasted into the board's screen is ignored.

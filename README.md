@@ -119,6 +119,10 @@ If the program ends with a board that it can't save, or an edit that's still ref
 text. It also keeps a copy in a file named `stripboard-….board`, in $TMPDIR or else /tmp. Look there
 if your terminal was closed, and do so before a restart, which may empty that folder.
 
+Ctrl-R first tries any save that's waiting. If your changes still aren't saved, it keeps your board
+in such a copy before it loads, and says so. The copy's path is printed again when the program ends,
+which doesn't change the exit code. If no copy can be kept, Ctrl-R says why and loads nothing.
+
 ## What's proved
 Each proof is about the calls that return, and assumes the claims of Stet's libraries. Undoing or
 redoing a change is also proved not to panic, for the first 2^63 changes, though showing it isn't.
@@ -192,6 +196,8 @@ messages, page counts, names and each `!` are drawn correctly.
   at saving leaves the latest board saved, or sets a warning. When it's tried, what it writes, and
   that it spares someone else's save, are only tested.
 - Ctrl-R loads no board in place of yours if the file is missing or can't be opened.
+- Nor does it load one until your changes have been saved, or your board's text has been written to
+  a new file. That you're told of that copy is only tested.
 
 ## What's only tested
 - That text is read as the board that it describes, and that a whole board survives being written

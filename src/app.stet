@@ -26,6 +26,10 @@ pub data Draft { text: Text, problem: Text }
 
 pub type Notice = nothing | news(Text) | warning(Text)
 
+pub fn Notice.text(self) -> Str {
+  if self is :news(text) | :warning(text) { text } else { "" }
+}
+
 pub type App {
   pub readonly history: History,
   pub readonly layout: Layout,

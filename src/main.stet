@@ -32,9 +32,9 @@ type State {
   file: BoardFile,
   // The revision of the board that the file holds.
   saved_revision: Int = 0,
-  // Where editors that failed have left the user's text. It's said again at the end, since a signal
-  // that stops the editor also stops the screen.
-  editor_failures: List<Text> = [],
+  // Where failed editors and loads have left the user's text. It's said again at the end, since the
+  // next key clears a message, and a signal that stops the editor also stops the screen.
+  reminders: List<Text> = [],
 }
 
 fn State.has_unsaved_changes(self) -> Bool { @app.history.revision != @saved_revision }
@@ -58,6 +58,7 @@ fn State.save_changes(edit self, path: Path) {
 fn State.reload(edit self, path: Path) {
   // The user's board only gives way to one that was really read.
   claim before App.load(_, _) { io.read_text returned _ }
+
   // And only once it's in a file: the board's own, or a copy.
   claim before App.load(app, _) {
     app.history.revision == old @saved_revision
@@ -67,14 +68,29 @@ fn State.reload(edit self, path: Path) {
       }
   }
 
+  @save_changes(path)
   (file, board) = board_file.open(path) catch e {
     @app.notice = :warning("Can't load the file: {e}")
     return
   }
 
+  var copy_path: Path? = none
+  if @has_unsaved_changes() {
+    copy_path = keep_copy(board_text.write(@app.board())) catch e {
+      why = "{e.reason} ({io.temp_folder().display()})"
+      @app.notice = :warning("No copy could be kept, so nothing was loaded: {why}")
+      return
+    }
+  }
+
   @file = file
   @app.load(board)
   @mark_saved()
+  if copy_path is some(kept) {
+    message = "Your unsaved board was copied"
+    @app.notice = :warning("{message}. {@app.notice.text()} The copy is {kept.display()}")
+    @reminders.push("{message} to {kept.display()}")
+  }
 }
 
 fn State.mark_saved(edit self) {
@@ -102,7 +118,7 @@ fn State.open_editor(edit self, screen: terminal.Screen) {
     :draft_left(left_in, _) => {
       message = "The editor failed. Your text is in {left_in.display()}"
       @app.notice = :warning(message)
-      @editor_failures.push(message)
+      @reminders.push(message)
     }
   }
 }
@@ -145,11 +161,11 @@ fn unsaved_work(app: App) -> List<Unsaved> {
   work
 }
 
-// Saves the text in a new file, and returns a sentence that says where, or why it couldn't.
-fn keep_copy(text: Str) -> Text {
+// Saves the text in a new file, and returns its path.
+fn keep_copy(text: Str) -> Path {
   path: Path = "{io.temp_folder()}/stripboard-{uuid.v4(Random.bytes(16))}.board"
-  io.save_new_private(path, text) catch e { return "No copy could be kept: {e}" }
-  "A copy is in {path.display()}"
+  io.save_new_private(path, text)
+  path
 }
 
 // Returns true if there was any.
@@ -157,7 +173,11 @@ fn rescue_unsaved_work(app: App) -> Bool {
   work = unsaved_work(app)
 
   // The terminal may have been closed, so nothing is printed until all the copies are made.
-  copies = work.map(unsaved => keep_copy(unsaved.text))
+  copies = work.map(unsaved => {
+    path = keep_copy(unsaved.text) catch e { return "No copy could be kept: {e}" }
+    "A copy is in {path.display()}"
+  })
+
   for at, unsaved in work {
     Console.print(unsaved.text)
     io.print_error("stripboard: {unsaved.reason}. The text is printed above. {copies[at]}")
@@ -211,6 +231,7 @@ fn main() -> u8 {
 
   // The user's work is kept however the screen ended.
   state.save_changes(path)
-  for message in state.editor_failures { io.print_error("stripboard: {message}") }
-  if rescue_unsaved_work(state.app) { 1 } else { exit_code }
+  had_unsaved_work = rescue_unsaved_work(state.app)
+  for message in state.reminders { io.print_error("stripboard: {message}") }
+  if had_unsaved_work { 1 } else { exit_code }
 }
