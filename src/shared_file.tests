@@ -1,5 +1,7 @@
 // These tests work in the real main, a key at a time, while someone else changes its file.
+import sim
 import tasks
+import unix
 import extra/tui
 import server/scenarios { HostProcess, main_host, read_file, start_command, write_file }
 import ./board_text
@@ -280,5 +282,53 @@ test "whatever is loaded, each note ends up in the file, or in a copy that's nam
     for note in mine {
       expect file_text().contains(note) or named.any(name => text_in(name).contains(note))
     }
+  })
+}
+
+const down = "\x1b[B"
+
+// Two programs have the board open. The colleague's locks Monday, and is stopped before that file
+// operation of its save. The scene gets my program, and then theirs.
+fn while_stalled(operation: Int, scene: concurrent fn(HostProcess, HostProcess)) {
+  with_editor(() => {
+    (mine, theirs) = (start_on(samples.cafe_week), start_on(samples.cafe_week))
+    (_, was_stalled) = sim.pause_at_file_operation(
+      operation,
+      1m,
+      () => {
+        theirs.type_text("\x0b")
+        _ = tasks.sleep(30s)
+      },
+      _ => {
+        mine.signal(:cont)  // The pause stops every program.
+        scene(mine, theirs)
+        true
+      },
+    )
+    expect was_stalled == true
+  })
+}
+
+// Their new text is in the hidden file, and hasn't yet replaced the board's.
+const mid_save = 9
+
+test "a colleague's stalled save is reported, and my work gets its copy" with scenarios {
+  signal = each(none, some(unix.SignalKind.term), some(unix.SignalKind.hup))
+  while_stalled(mid_save, (mine, _) => {
+    expect files_named(".saving~").size == 1
+    expect add_note(mine, "Mine").contains("Not saved: someone else is saving")
+    expect press(mine, down).contains("› ━━ Tue")
+
+    if signal is some(kind) { mine.signal(kind) } else { mine.type_text(quit) }
+    expect mine.wait_for_exit(2s) == Int(signal?.exit_code() else 1)
+    expect copies().map(name => text_in(name)) == [my_board()] and file_text() == samples.cafe_week
+  })
+}
+
+test "my work is saved, with no key pressed, once the stalled program is killed" with scenarios {
+  while_stalled(mid_save, (mine, theirs) => {
+    expect add_note(mine, "Mine").contains("Not saved:")
+    theirs.signal(:kill)
+    expect not press(mine, "").contains("Not saved:") and file_text() == my_board()
   })
 }
