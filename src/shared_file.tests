@@ -332,3 +332,42 @@ test "my work is saved, with no key pressed, once the stalled program is killed"
     expect not press(mine, "").contains("Not saved:") and file_text() == my_board()
   })
 }
+
+type StallEnd = key(Text) | signal(unix.SignalKind) | they_get(unix.SignalKind)
+
+test "wherever a colleague's save stops, my keys are answered and nobody's work is lost"
+    with scenarios {
+  last_operation = 17
+  operation = each(1..=last_operation)
+  ending = each(
+    StallEnd.key("\x03"),
+    :key(reload),
+    :signal(:term),
+    :signal(:hup),
+    :they_get(:kill),
+    :they_get(:cont),
+  )
+  while_stalled(operation, (mine, theirs) => {
+    was_theirs_saved = file_text().contains("locked day Mon")
+    expect was_theirs_saved or operation < last_operation
+
+    // The second edit opens the editor while a save is due.
+    for note in ["First", "Second"] {
+      expect add_note(mine, note).contains("Not saved:") != file_text().contains(note)
+    }
+
+    expect press(mine, down.repeat(50)).contains("› ━━ Shelf")
+    match ending {
+      :key(key) => mine.type_text(key)
+      :signal(kind) => mine.signal(kind)
+      :they_get(kind) => theirs.signal(kind)
+    }
+
+    _ = tasks.sleep(1s)
+    expect quit_from(mine) is not none
+    expect (copies() + ["week.board"]).any(name => text_in(name).contains("Second"))
+    if was_theirs_saved or ending is :they_get(:cont) and quit_from(theirs) == 0 {
+      expect file_text().contains("locked day Mon")
+    }
+  })
+}
