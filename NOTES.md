@@ -69,6 +69,8 @@ None.
 - A file that was changed outside the program is taken as it is, with its own locks, at the start
   or by Ctrl-R. It's never overwritten before it has been loaded. If it has gone, Ctrl-R says so
   and keeps the board, and the next change makes the file again.
+- A save waits 100 ms for someone else's to finish, and then counts as failed. So while theirs is
+  stalled, "Not saved:" comes within two seconds, and each key is answered within one.
 - A save lays the file out afresh. The `cast` lines go above the first day, each with its notes.
 - A `;;` line is the program's help, wherever it is and however it's spaced, if it has just the
   words of a help line of this version or an earlier one. So a help line that's reworded becomes a

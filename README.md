@@ -115,6 +115,9 @@ Notes on the whole board and on characters are shown only in the editor. A line 
 begins with `;;`, like the help at the top of the file, is a note too, and is saved with `#`.
 
 ## Work that couldn't be saved
+While a save fails, the screen says "Not saved:" and why. You can go on working, and the program
+keeps trying. That includes a colleague's copy of it that has stalled in the middle of a save.
+
 If the program ends with a board that it can't save, or an edit that's still refused, it prints that
 text. It also keeps a copy in a file named `stripboard-….board`, in $TMPDIR or else /tmp. Look there
 if your terminal was closed, and do so before a restart, which may empty that folder.
@@ -211,7 +214,7 @@ messages, page counts, names and each `!` are drawn correctly.
 - The order in which days are offered, which is compared with a plain model.
 - Searching, the other keys and what's drawn, on boards of up to 20,000 scenes. Each row and total
   is read off the screen after runs of moves, swaps, locks, edits, loads, undo and redo.
-- Saving, with a failing disk and with two programs that save at once, and that unsaved work is
-  printed and copied at the end.
+- Saving, with a failing disk, with two programs that save at once and with one that stops at each
+  point of its save, and that unsaved work is printed and copied at the end.
 
 That a board's total isn't too large to count is checked whenever one is read.

@@ -9,6 +9,9 @@ pub ChangedElsewhere is Shown {
   fn text(self) -> LogLine { "someone else has changed the file (^R loads it)" }
 }
 
+// Saves take turns, and no key is answered while one waits. The other program may never finish.
+const max_wait_for_turn = 100ms
+
 // What this program knows to be its own in the file, and so may replace.
 pub type BoardFile {
   last_seen: Frozen<Text>,
@@ -29,9 +32,10 @@ fn from_text(take contents: Text) -> (BoardFile, Board) {
 }
 
 // Fails, and leaves the file alone, if it holds something that this program hasn't read or written.
+// Fails with `busy` if another program is in the middle of saving it.
 pub fn BoardFile.save(edit self, path: Path, board: Board) {
   text = Frozen.of(board_text.write(board))
-  io.update(path, contents => {
+  io.update(path, wait: max_wait_for_turn, contents => {
     if contents is some(bytes) {
       if bytes == @last_sent.value.bytes { @last_seen = @last_sent }
       if bytes != @last_seen.value.bytes { fail ChangedElsewhere {} }

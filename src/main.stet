@@ -48,7 +48,12 @@ fn State.save_changes(edit self, path: Path) {
 
   if not @has_unsaved_changes() { return }
   @file.save(path, @app.board()) catch e {
-    @app.save_problem = "Not saved: {e}"
+    @app.save_problem = match e {
+      io.Error { reason: :busy, .. } =>
+        "Not saved: someone else is saving the file, or its disk is busy"
+      else => "Not saved: {e}"
+    }
+
     return
   }
 

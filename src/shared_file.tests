@@ -337,6 +337,7 @@ type StallEnd = key(Text) | signal(unix.SignalKind) | they_get(unix.SignalKind)
 
 test "wherever a colleague's save stops, my keys are answered and nobody's work is lost"
     with scenarios {
+  run_as_written()  // The shorter tests above are rerun with damaged inputs.
   last_operation = 17
   operation = each(1..=last_operation)
   ending = each(
