@@ -336,6 +336,11 @@ pub fn App.accept_edit(edit self, text: Str) {
           and board_text.write(edited) == board_text.write(@history.board))
   }
 
+  // No edit is accepted with a character that couldn't be read. The board's own text is no edit.
+  claim if text.contains("\u{fffd}") and text != board_text.write(old @history.board) {
+    @mode is :mending(_) and identical(@history, old @history)
+  }
+
   // Only a bad line or a lock refuses it.
   claim if board_text.read(text) returns edited
       and rewrite.keeps_locks(old @history.board, edited) {

@@ -12,6 +12,7 @@ import ./app { App }
 import ./board_file { BoardFile }
 import ./board_text
 import ./grid_csv
+import ./history { History }
 import ./view
 
 // Plans a film shoot on the stripboard in FILE, which is saved as it changes.
@@ -217,6 +218,8 @@ fn main() -> u8 {
 
   // The only way to load a board is the one that looks after unsaved work.
   claim never uses App.load except [State.reload]
+  // The only way to put an edit on the board is the one that checks its text.
+  claim never uses History.rewrite except [App.accept_edit]
 
   options = cli.read<Options>("stripboard") catch e { return cli.report(e) }
   path = options.file.path()

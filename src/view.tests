@@ -970,3 +970,19 @@ test "a swap names a large cast who are away, below its prompt" {
   shown = screen.press(swap_from(0) + "tue")
   expect shown.contains("→ Tue\nAway: cast 1,") and shown.contains("50.")
 }
+
+test "a character that couldn't be read is named by its first line, whatever else is wrong" (
+  first: Size,
+  later: Size,
+) {
+  var screen = Screen.new(board_text.read(samples.cafe_week))
+  var lines = screen.app.text_to_edit().lines().map(line => "{line}")
+  at = first % lines.size
+  for line in [at, at + later % (lines.size - at)] { lines[line].add("�") }
+  lines[0] = each("", "shopping list") + lines[0]
+
+  screen.app.accept_edit(lines.join(each("\n", "\r\n")))
+  shown = screen.press("")
+  expect shown.contains("Line {at + 1}: ") and shown.contains("UTF-8")
+  expect screen.app.history.revision == 0
+}
