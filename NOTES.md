@@ -25,6 +25,7 @@ None.
 14. A swap happens whole or not at all, and leaves every other day and the shelf as they were.
 15. In a swap, each strip keeps its notes, and each day keeps its own notes and away days.
 16. Unsaved work that Ctrl-R replaces is always in a copy, and the user is told so.
+17. No edit is accepted with a character that couldn't be read.
 
 ## Other rules
 - The shelf has no date, so a move to it or from it crosses no day. Two moves, to the shelf and then
@@ -65,6 +66,8 @@ None.
 - Deleting a strip's line in the editor removes the scene, and the program names what was removed.
 - A scene is known only by its number, so one edit may renumber it and take it across a locked day.
   That removes one scene, which is named, and adds another.
+- A � is reported before any other mistake in an edit. On a board that has one, even an edit that
+  only changes the spacing has to take it out.
 - An edit that's refused is kept, and the board can't change until it's mended or discarded.
 - A file that was changed outside the program is taken as it is, with its own locks, at the start
   or by Ctrl-R. It's never overwritten before it has been loaded. If it has gone, Ctrl-R says so

@@ -114,6 +114,11 @@ An `away` line, anywhere in a day, lists the cast numbers that can't work then.
 Notes on the whole board and on characters are shown only in the editor. A line of your own that
 begins with `;;`, like the help at the top of the file, is a note too, and is saved with `#`.
 
+Have your editor save as UTF-8. Otherwise characters such as é and £ come back as �, and an edit
+that has a � is refused, with the number of the first such line. Ctrl-D discards that edit, and the
+board keeps its own letters. A file that already has a � still opens and saves, and you can leave
+the editor without changing it, but any other edit has to take the � out.
+
 ## Work that couldn't be saved
 While a save fails, the screen says "Not saved:" and why. You can go on working, and the program
 keeps trying. That includes a colleague's copy of it that has stalled in the middle of a save.
@@ -161,8 +166,8 @@ messages, page counts, names and each `!` are drawn correctly.
 
 **Edits**
 - An edit is accepted only if every locked day is still there, no scene has gone into, out of or
-  across one, and no day's name has gone across one. Any edit that reads as a board and keeps to
-  that is accepted.
+  across one, and no day's name has gone across one. Any edit that reads as a board, keeps to
+  that and has no � is accepted.
 - That rule knows a day by its name and a scene by its number, and goes by the order of the
   headings, since the program doesn't read dates. So a renamed day or a renumbered scene counts as a
   new one, and can be on either side of a lock.
@@ -170,8 +175,9 @@ messages, page counts, names and each `!` are drawn correctly.
   with its own locks, and undo and redo put back a board with the locks that it had.
 - An edit that's refused is kept whole while the program runs. No key changes the board then, and
   only Ctrl-D discards it. That the editor opens again with that text is only tested.
-- These proofs start from the text that the program has read from the editor. Have your editor save
-  as UTF-8, or characters such as é and £ become �, with no warning.
+- An edit that has a � is refused, unless it's exactly the board's own text. These proofs start from
+  the text that the program has read from the editor, so it's only tested that a Latin-1 letter
+  becomes a �, and that the right line is named.
 
 **Away days**
 - Space in the grid moves no strip and changes no lock. Apart from it, undo, redo, Ctrl-E and

@@ -1,7 +1,7 @@
 // The state of the interface, and what the user can do to it. There are no ports here.
 import idmap { Id }
 import ./board { Board, Day, Direction, Locked, Move, Place, Scene, Slot, Swap }
-import ./board_text
+import ./board_text { BadLine }
 import ./grid { Grid }
 import ./grid_cursor { GridCursor }
 import ./history { Change, History }
@@ -341,18 +341,22 @@ pub fn App.accept_edit(edit self, text: Str) {
     @mode is :mending(_) and identical(@history, old @history)
   }
 
-  // Only a bad line or a lock refuses it.
+  // Only that, a bad line or a lock refuses it.
   claim if board_text.read(text) returns edited
-      and rewrite.keeps_locks(old @history.board, edited) {
+      and rewrite.keeps_locks(old @history.board, edited)
+      and (not text.contains("\u{fffd}") or text == board_text.write(old @history.board)) {
     @mode is :browsing
   }
 
-  edited = board_text.read(text) catch bad {
-    line = text.lines()[bad.number - 1].trim()
-    return @refuse_edit(text, "Line {bad.number}: {bad.problem.message}.\n\n{line}")
+  current = board_text.write(@board())
+
+  // This comes first, since a name that was ruined may also look like a bad line or a broken lock.
+  if text != current and board_text.first_unreadable_line(text) is some(bad) {
+    return @refuse_edit(text, quote(bad, text))
   }
 
-  if board_text.write(edited) == board_text.write(@board()) {
+  edited = board_text.read(text) catch bad { return @refuse_edit(text, quote(bad, text)) }
+  if board_text.write(edited) == current {
     @browse()
     @notice = :news("Nothing was changed.")
     return
@@ -370,6 +374,10 @@ pub fn App.accept_edit(edit self, text: Str) {
       "Removed {removed.size.with_noun("scene", "scenes")} (^Z to undo): {removed.join(", ")}"
     )
   }
+}
+
+fn quote(bad: BadLine, text: Str) -> Text {
+  "Line {bad.number}: {bad.problem.message}.\n\n{text.lines()[bad.number - 1].trim()}"
 }
 
 fn App.refuse_edit(edit self, text: Str, problem: Str) { @mode = :mending(Draft { text, problem }) }
@@ -490,6 +498,8 @@ fn App.bookmark(self) -> Bookmark {
 }
 
 fn App.show_new_board(edit self, bookmark: Bookmark) {
+  claim @mode is :browsing and identical(@history, old @history)
+
   row: Row = if bookmark.scene is some(number) and @board().find_scene(number) is some(strip) {
     :strip(strip)
   } else if @board().find_day(bookmark.place) is some(day) {

@@ -34,6 +34,7 @@ pub table Problem      | message: Str {
   repeated_scene       | "that scene is already on the board"
   repeated_day         | "another day has that name"
   repeated_cast_number | "another character has that cast number"
+  unreadable           | "a character couldn't be read. Retype each �, and save as UTF-8"
 }
 
 pub data BadLine { number: Size, problem: Problem }
@@ -99,6 +100,15 @@ type Reader {
   place: Place = :shelf,
   subject: Subject = :whole_board,
   total: Eighths = 0,
+}
+
+// What an editor didn't save as UTF-8 comes back as U+FFFD. `read` allows that character, since a
+// file may already have one.
+pub fn first_unreadable_line(text: Str) -> BadLine? {
+  claim (result is not none) == text.contains("\u{fffd}")
+
+  at = try text.find_bytes("\u{fffd}")
+  BadLine { number: text[..at].count("\n") + 1, problem: :unreadable }
 }
 
 // Fails with the first BadLine.

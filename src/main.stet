@@ -218,6 +218,7 @@ fn main() -> u8 {
 
   // The only way to load a board is the one that looks after unsaved work.
   claim never uses App.load except [State.reload]
+
   // The only way to put an edit on the board is the one that checks its text.
   claim never uses History.rewrite except [App.accept_edit]
 
