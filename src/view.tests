@@ -986,3 +986,19 @@ test "a character that couldn't be read is named by its first line, whatever els
   expect shown.contains("Line {at + 1}: ") and shown.contains("UTF-8")
   expect screen.app.history.revision == 0
 }
+
+test "a lock's message leaves the open prompt in sight" {
+  var screen = Screen.new(board_text.read(samples.cafe_week))
+  refused = screen.press(enter + "fri" + enter)
+  expect refused.contains("Thu is locked")
+  expect refused.lines().has("Send to: fri_  1 of 1  → Fri  Away: Zoë.")
+  expect screen.press("\x7f\x7f\x7ftue" + enter).contains("Scene 1 is now on Tue.")
+
+  _ = screen.press(swap_from(0) + "tue")
+  for message in ["Mon is locked.", "Mon is unlocked."] {
+    lines = screen.press(lock).lines()
+    expect lines.has(message) and lines.has("Swap with: tue_  1 of 1  → Tue")
+  }
+
+  expect screen.press(enter).contains("Swapped Mon and Tue.")
+}
