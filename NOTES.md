@@ -26,6 +26,7 @@ None.
 15. In a swap, each strip keeps its notes, and each day keeps its own notes and away days.
 16. Unsaved work that Ctrl-R replaces is always in a copy, and the user is told so.
 17. No edit is accepted with a character that couldn't be read.
+18. At 80×24 or larger, whenever Enter would send or swap, the prompt shows the day.
 
 ## Other rules
 - The shelf has no date, so a move to it or from it crosses no day. Two moves, to the shelf and then
@@ -90,7 +91,9 @@ None.
   same day, or two empty days, are "Nothing to swap." whatever is locked.
 - "Swap with:" stays open when its last letter is deleted. Ctrl-K there locks or unlocks the day
   where the swap began. An undo, a redo, an edit, a load or Ctrl-O ends the prompt.
-- A swap's "Away:" warning takes at most eight lines, like a banner's.
+- A swap's "Away:" warning takes at most eight lines, like a banner's. A send's takes three.
+- A prompt that's too long for one line goes on below. What's typed and the day's name each take at
+  most four lines, and the strips and their notes give way to make room.
 - Undoing or redoing a swap goes to the banner where it began.
 - The grid opens on its first row, at the cursor's day, or at the first day from the shelf. Its
   arrows don't move the board's cursor. After an edit or a load, the same character and day stay

@@ -27,7 +27,8 @@ press Ctrl-E.
 | Ctrl-Q | Quit | The same |
 
 Page Up, Page Down, Home and End move the cursor further. Those keys, ← → and Delete do nothing
-while you're typing a search or a day's name, so press Esc first.
+while you're typing a search or a day's name, so press Esc first. What you've typed stays in sight,
+with the chosen day, below any message.
 
 Undoing a Ctrl-R saves your old board over the one that was loaded, so Ctrl-Z asks first, each time.
 `y` goes on, and `n` or Esc leaves everything as it was. Until you answer, no other key does

@@ -1052,3 +1052,20 @@ test "a search, or a prompt with no match, also stays in sight beside a message"
   shown = squeezed(screen.press(opening + typed + undo))
   expect shown.contains("nothingtoundo") and shown.contains(squeezed("{title}: {typed}_  no match"))
 }
+
+test "with every part too long, a swap's prompt and both messages still fit in 24 rows" {
+  cast = List.filled_by(200, at => "{at + 1}").join(" ")
+  name = "Fri {"second unit ".repeat(50)}"
+  text = "day Mon\naway {cast}\n1 | Hall | {cast} | 1\nday {name}\naway {cast}"
+  var screen = Screen.new(board_text.read(text))
+  _ = screen.press(swap_from(0) + name)
+  screen.app.notice = :warning("Can't load the file. ".repeat(50))
+  screen.app.save_problem = "Not saved: the disk is full"
+
+  lines = screen.press("").lines()
+  for start in [
+    "Not saved:", "Can't load", "Swap with: Fri", "→ Fri", "Away: cast 1,", "↑↓ other",
+  ] {
+    expect lines.any(line => line.starts_with(start))
+  }
+}
