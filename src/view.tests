@@ -489,6 +489,22 @@ test "a time of day needn't stand alone" {
   expect strip_color(set) == strip_color("INT. HALL - NIGHT")
 }
 
+test "NIGHT is a word whatever punctuation touches it, but not inside another word" {
+  (white, blue, green) = (255, 153, 151)
+  (set, color) = each(
+    ("EXT. PIER - LATE NIGHT, RAIN", green),
+    ("EXT. PIER - LATER THAT NIGHT.", green),
+    ("EXT. PIER--NIGHT 2", green),
+    ("INT. BAR (SAME NIGHT)", blue),
+    ("INT. NIGHT CLUB - DAY", white),
+    ("INT. NIGHTCLUB - MORNING", white),
+    ("INT. KNIGHT'S HALL", white),
+    ("EXT. PIER - NIGHT (DAY 3)", green),
+    ("INT. NIGHT CLUB - DAY 2", blue),
+  )
+  expect strip_color(set) == color
+}
+
 const question = "Undoing this saves your old board over the one that was loaded. Go on? (y/n)"
 
 const other_keys: List<Text> = [
