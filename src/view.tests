@@ -505,6 +505,45 @@ test "NIGHT is a word whatever punctuation touches it, but not inside another wo
   expect strip_color(set) == color
 }
 
+table SetWord | text: Str {
+  day         | "Day"
+  night       | "night"
+  knight      | "KNIGHT"
+  numbered    | "NIGHT2"
+  accented    | "ÉNIGHT"
+  number      | "2"
+}
+
+table SetGap     | text: Str       | is_punctuation: Bool {
+  space          | " "             | false
+  no_break_space | "\u{a0}"        | false
+  comma          | ", "            | true
+  dashes         | "--"            | true
+  bracket        | " ("            | true
+  apostrophe     | "’"             | true
+  long_dash      | "\u{a0}—\u{a0}" | true
+}
+
+test "a strip's time goes by its set's words, whatever is between them" (
+  pieces: [(SetWord, SetGap); 4],
+) {
+  var set = "INT. ", alone: SetWord? = none, follows_punctuation = true
+  for at, (word, gap) in pieces {
+    set.add("{word.text}{gap.text}")
+    ends_phrase = gap.is_punctuation or at == pieces.size - 1
+    if word is :day | :night and follows_punctuation and ends_phrase { alone = word }
+    follows_punctuation = gap.is_punctuation
+  }
+
+  is_night = if alone is some(time) {
+    time is :night
+  } else {
+    pieces.any(piece => piece.0 is :night)
+  }
+
+  expect strip_color(set) == if is_night { 153 } else { 255 }
+}
+
 const question = "Undoing this saves your old board over the one that was loaded. Go on? (y/n)"
 
 const other_keys: List<Text> = [
