@@ -51,9 +51,6 @@ None.
 - Typed punctuation has to be in a day's name, though any apostrophe stands for another. So `day-2`
   doesn't offer "Day 2", and does offer "Day 1 - 22 Mar".
 - If what's typed for a day has no letters or digits, it has no words to be found together.
-- A strip is outside if its set begins with EXT. Its time is the last DAY or NIGHT that stands alone
-  between punctuation, as in "INT. NIGHT CLUB - DAY". With neither, it's at night if the set has
-  that word.
 - Lengths are written in eighths and never reduced. 1/2 and 11/8 are refused, and 0 is allowed.
 - No two scenes share a number and no two days a name, whatever their case, and no day is named
   Shelf. A cast number needs no `cast` line. Strips above the first day are on the shelf.

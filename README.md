@@ -37,6 +37,11 @@ anything but Ctrl-Q and Ctrl-C, which quit with the loaded board.
 Strips have their customary colors: white for inside by day, yellow for outside by day, blue for
 inside at night and green for outside at night. A `*` marks one that has notes.
 
+A strip is outside if its set begins with EXT. Its time is the last DAY or NIGHT that stands alone
+between punctuation, so "INT. NIGHT CLUB - DAY" is by day. With neither, it's at night if the set
+has the word NIGHT, as "EXT. PIER - LATE NIGHT, RAIN" does. A word is a run of letters and digits,
+whatever touches it. So "INT. NIGHT CLUB - DAY 2" is taken for night, since its DAY isn't alone.
+
 A search for a strip or a day ignores case and accents, and takes ' ‘ and ’ for one another, so
 `o'brien` finds O’Brien. Other spellings don't match: `straße` doesn't find STRASSE, nor `coeur`
 Cœur.
@@ -218,6 +223,7 @@ messages, page counts, names and each `!` are drawn correctly.
 - The Day Out of Days, its totals, its CSV and the hold days that a move or a swap announces. The
   cells and totals are compared with a plain model, for every way that a character can spend five
   days, and on the screen after runs of moves, swaps, away days, edits, loads, undo and redo.
+- The strips' colors, and that an open prompt stays in sight beside any message.
 - The order in which days are offered, which is compared with a plain model.
 - Searching, the other keys and what's drawn, on boards of up to 20,000 scenes. Each row and total
   is read off the screen after runs of moves, swaps, locks, edits, loads, undo and redo.

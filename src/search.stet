@@ -105,7 +105,8 @@ fn can_stand_for(last_typed: Str, word: Str) -> Bool {
   if digits.is_empty() { word.starts_with(last_typed) } else { word == last_typed }
 }
 
-fn words_of(text: Str) -> List<Text> {
+// A word is a run of letters and digits, whatever touches it.
+pub fn words_of(text: Str) -> List<Text> {
   parts = unicode.split_where(text, char => not is_in_word(char))
   parts.filter(part => not part.is_empty()).map(word => "{word}")
 }

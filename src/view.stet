@@ -171,10 +171,11 @@ fn strip_color(set: Str) -> u8 {
 
 // A place's name may have either word, so one that stands alone between punctuation counts first.
 fn is_at_night(heading: Str) -> Bool {
-  parts = unicode.split_where(heading, unicode.is_punctuation_or_symbol).map(part => part.trim())
-  match parts.last_where(part => part == "DAY" or part == "NIGHT") {
-    some(time) => time == "NIGHT"
-    none => heading.words().has("NIGHT")
+  parts = unicode.split_where(heading, unicode.is_punctuation_or_symbol)
+  phrases = parts.map(part => search.words_of(part))
+  match phrases.last_where(words => words == ["DAY"] or words == ["NIGHT"]) {
+    some(time) => time == ["NIGHT"]
+    none => phrases.any(words => words.has("NIGHT"))
   }
 }
 
