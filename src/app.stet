@@ -48,6 +48,11 @@ pub type App {
   claim @layout.lists(@history.board)
   // No strip is held, and no search goes on, behind the grid.
   claim @grid_cursor is none or @mode is :browsing | :mending(_) | :confirming_undo
+  // Only Ctrl-Z brings up the question.
+  claim every method except [undo_or_ask] {
+    @mode is not :confirming_undo or old @mode is :confirming_undo
+  }
+
   // As in History, only putting back a whole board with its own locks is left out.
   claim every method except [undo, undo_or_ask, redo, load] {
     rewrite.keeps_locks(old @history.board, @history.board)
