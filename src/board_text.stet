@@ -34,7 +34,7 @@ pub table Problem      | message: Str {
   repeated_scene       | "that scene is already on the board"
   repeated_day         | "another day has that name"
   repeated_cast_number | "another character has that cast number"
-  unreadable           | "a character couldn't be read. Retype each �, and save as UTF-8"
+  unreadable           | "a character couldn't be read, so save as UTF-8 and retype each �"
 }
 
 pub data BadLine { number: Size, problem: Problem }
