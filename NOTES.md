@@ -1,7 +1,9 @@
 # Notes
 
 ## Open questions
-None.
+- Should the grid's selection follow a day that one edit renames and another moves? It can land on
+  a different day, which is the second review's bug 3. The ticket for that review's other bugs
+  didn't name this one, so it's left as it is.
 
 ## What must always hold
 1. A day's page count is the exact sum of its strips' eighths.
