@@ -37,6 +37,13 @@ fn main() {
   program.press("\x12", "EXT. BOAT")
   program.press("\x1a".repeat(5), "Go on? (y/n)")
   program.press("y", "Undone. The whole board was replaced.")
-  _ = program.quit()
+  program.press("\x12", "The file has the same board")
   if io.read_text("week.board").contains("BOAT") { panic("the undo wasn't saved") }
+
+  // They save again, so the next change can't be, and Ctrl-R has to copy it.
+  io.save("week.board", io.read_text("week.board") + "# Theirs\n")
+  program.press("\x0b\x12", "Your unsaved board was copied")
+  if not program.quit().contains("stripboard: Your unsaved board was copied to") {
+    panic("it didn't name the copy")
+  }
 }

@@ -25,5 +25,11 @@ fn main() {
   program.press("{swap_scenes}\r", "The board is updated.")
   wait_for_save("# Keep this note")
   wait_for_save("day Mon\n1 ")
+
+  // The byte E9 is an é in Latin-1, and isn't UTF-8.
+  program.press("\x05", "Script 3?")
+  program.press(`s/Keep/caf\xe9/` + "\r", "save as UTF-8")
+  program.press("\x04", "Enter pick up")
   _ = program.quit()
+  wait_for_save("# Keep this note")
 }
