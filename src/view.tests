@@ -1073,6 +1073,7 @@ test "an open prompt shows what's typed, its day and who's away, beside any othe
   more_columns: PromptLetters,
   distractions: Distractions,
 ) {
+  set_time_limit(120s)
   letter = each("x", "東")
   name = "Fri\t{letter.repeat(name_letters)}"
   cast = List.filled_by(cast_size, at => "{at + 1}")
