@@ -1,5 +1,9 @@
 import ./board_text
 import ./grid_model
+import ./keyboard {
+  cast_key, delete, discard, down, enter, escape, left, lock, open_editor, pasted, redo, right, tab,
+  undo, up,
+}
 import ./samples { board_of }
 
 fn is_grid(shown: Str) -> Bool { shown.contains("Work  Hold Shelf") }
@@ -92,7 +96,7 @@ test "Ctrl-O does nothing while a question or a refused edit waits, which the gr
   }
 
   expect screen.press(cast_key) == waiting
-  shown = screen.press(if is_question { escape } else { "\x04" })
+  shown = screen.press(if is_question { escape } else { discard })
   expect screen.app.mode is :browsing and is_grid(shown) == starts_in_grid
 }
 
@@ -173,7 +177,7 @@ test "Space makes a character away on a locked day, which stays locked" {
 test "Space frees a character, and the board's keys do nothing in the grid" {
   var screen = cast_screen()
   before = screen.press(cast_key + down + right)
-  for key in [delete, lock, "4", enter, "\x04", "\t", "\x1b[200~ \x1b[201~"] {
+  for key in [delete, lock, "4", enter, discard, tab, pasted(" ")] {
     expect screen.press(key) == before and screen.app.history.revision == 0
   }
 

@@ -6,6 +6,9 @@ import system { FakeDisk, FakeEnv, FakeLog, FakeStdin, FakeStdout }
 import tasks
 import unix { FakeProcess, FakeStderr, FakeTerminal }
 import extra/tui
+import ./keyboard {
+  delete, enter, interrupt, lock, open_editor, quit, redo, reload, right, undo, up,
+}
 import ./samples
 
 fn disk_with_board() -> FakeDisk {
@@ -23,8 +26,7 @@ with Env = FakeEnv { vars: Map(), arguments: ["week.board"] },
   Stdout, Console = FakeStdout.new(),
   Terminal = FakeTerminal.new()
 
-const quit = "\x11"
-const move_first_strip = "\r\x1b[C"
+const move_first_strip = enter + right
 const after_move = "Mon: 2; Tue: 3 1; Shelf:"
 
 fn saved_outline() -> Text { samples.outline_of(board_file.open("week.board").1) }
@@ -42,7 +44,7 @@ test "Ctrl-Q quits, and the terminal is put back" {
 
 test "Ctrl-C isn't a success, but the last move is saved" {
   run_as_written()
-  Stdin.after(1s, move_first_strip + "\x03")
+  Stdin.after(1s, move_first_strip + interrupt)
   expect main() == 130 and saved_outline() == after_move
 }
 
@@ -94,7 +96,7 @@ test "a board that can't be saved is printed at the end" {
 test "it says so if there's no editor"
     with Exec, Scripts = FakeExec.new(), Net = FakeStreams.new(), Process = FakeProcess.new() {
   run_as_written()
-  Stdin.after(1s, "\x05")
+  Stdin.after(1s, open_editor)
   Stdin.after(2s, quit)
   expect main() == 0 and Stdout.out.contains("Set VISUAL or EDITOR")
 }
@@ -110,7 +112,7 @@ test "someone else's save is kept, and can be loaded and then undone" {
   run_as_written()
   theirs = "Mon: 3; Tue: 2 1; Shelf:"
   (last_keys, exit_code, expected) =
-    each(("", 1, theirs), ("\x12", 0, theirs), ("\x12\x1ay", 0, after_move))
+    each(("", 1, theirs), (reload, 0, theirs), (reload + undo + "y", 0, after_move))
   Stdin.after(2s, move_first_strip)
   Stdin.after(3s, last_keys + quit)
   (exited_with, _) = tasks.all(
@@ -123,8 +125,6 @@ test "someone else's save is kept, and can be loaded and then undone" {
   expect exited_with == exit_code and saved_outline() == expected
   expect Stdout.out.contains("Not saved: someone else has changed the file")
 }
-
-const reload = "\x12"
 
 // Only the cells that change are drawn, so a message may not be in the output in one piece.
 fn screen_text() -> Text {
@@ -189,14 +189,14 @@ test "a save that failed is tried again without another key" {
 test "every kind of change is saved, with its undo and its redo" {
   run_as_written()
   (keys, expected) = each(
-    ("\x0b", "Mon!: 1 2; Tue: 3; Shelf:"),
-    ("\x1b[3~", "Mon: 2; Tue: 3; Shelf: 1"),
-    ("\rtue\r", after_move),
-    ("\x1b[A\rtue\r", "Mon: 3; Tue: 1 2; Shelf:"),
+    (lock, "Mon!: 1 2; Tue: 3; Shelf:"),
+    (delete, "Mon: 2; Tue: 3; Shelf: 1"),
+    (enter + "tue" + enter, after_move),
+    (up + enter + "tue" + enter, "Mon: 3; Tue: 1 2; Shelf:"),
   )
   Stdin.after(1s, keys)
-  Stdin.after(3s, "\x1a")
-  Stdin.after(5s, "\x19")
+  Stdin.after(3s, undo)
+  Stdin.after(5s, redo)
   Stdin.after(7s, quit)
   (_, saved) = tasks.all(
     () => main(),
@@ -252,7 +252,7 @@ test "however the program ends, every move and every edit is left in a file"
   edit_text = each("day Mon\n# Check the tide\n", "day Mon\nCheck the tide\n")
   exit = each(
     Exit.key(quit),
-    :key("\x03"),
+    :key(interrupt),
     :signal(:hup),
     :signal(:term),
     :signal(:int),
@@ -262,7 +262,7 @@ test "however the program ends, every move and every edit is left in a file"
   Env.vars["VISUAL"] = "editor"
   Exec.register("sh", Script { steps: [:sleep(2s)] })
   Stdin.after(2s, move_first_strip)
-  Stdin.after(3s, "\x05")
+  Stdin.after(3s, open_editor)
   end_after(7s, exit)
   _ = tasks.all(
     () => main(),

@@ -5,15 +5,13 @@ import unix
 import extra/tui
 import server/scenarios { HostProcess, main_host, read_file, start_command, write_file }
 import ./board_text
+import ./keyboard {
+  cast_key, delete, discard, down, enter, escape, interrupt, lock, open_editor, quit, redo, reload,
+  right, undo, up,
+}
 import ./main
 import ./samples
 
-const quit = "\x11"
-const reload = "\x12"
-const undo = "\x1a"
-const redo = "\x19"
-const cast_key = "\x0f"
-const delete = "\x1b[3~"
 const question = "Undoing this saves your old board over the one that was loaded. Go on? (y/n)"
 const with_scene_9 = "Mon: 1 2; Tue!: 3; Wed: 4; New Year’s Eve:; Shelf: 9"
 
@@ -36,7 +34,7 @@ fn press(program: HostProcess, keys: Str) -> Text {
 }
 
 fn shelve(program: HostProcess, number: Str) {
-  _ = press(program, "{number}\x1b")
+  _ = press(program, number + escape)
   _ = press(program, delete)
 }
 
@@ -83,13 +81,13 @@ test "y undoes a load, which asks again after a redo" with scenarios {
 }
 
 test "other keys don't answer the question, and quitting keeps the loaded board" with scenarios {
-  (last_key, exit_code) = each((quit, 0), ("\x03", 130))
+  (last_key, exit_code) = each((quit, 0), (interrupt, 130))
   scenarios.run(main.main, autostart: false, () => {
     program = start_on_second_draft()
     someone_adds_scene_9()
     asked = press(program, reload + undo)
     expect asked.contains(question) and asked.contains("BOAT")
-    for key in ["\r", delete, "4", "\x0b", "\x05", reload, redo, undo] {
+    for key in [enter, delete, "4", lock, open_editor, reload, redo, undo] {
       expect press(program, key) == asked
     }
 
@@ -99,10 +97,10 @@ test "other keys don't answer the question, and quitting keeps the loaded board"
 }
 
 test "an away day from the grid is saved, and so is its undo" with scenarios {
-  (last_key, exit_code) = each((quit, 0), ("\x03", 130))
+  (last_key, exit_code) = each((quit, 0), (interrupt, 130))
   scenarios.run(main.main, autostart: false, () => {
     program = start_on(samples.cast_week)
-    expect press(program, cast_key + "\x1b[C".repeat(4) + " ").contains("WF!")
+    expect press(program, cast_key + right.repeat(4) + " ").contains("WF!")
     expect file_text().contains("locked day Fri\naway 1\n4 ")
     expect not press(program, undo).contains("!") and not file_text().contains("away 1")
 
@@ -130,13 +128,13 @@ test "someone else's away day is loaded into the grid, and a yes undoes that" wi
 test "a swap is saved with each note below its owner, and --cast follows it" with scenarios {
   scenarios.run(main.main, autostart: false, () => {
     program = start_on(samples.rainy_week)
-    expect press(program, "\x1b[A\rwed\r").contains("Swapped Mon and Wed.")
+    expect press(program, up + enter + "wed" + enter).contains("Swapped Mon and Wed.")
     saved = read_file("week.board") else panic("it's there")
     expect saved.contains("day Mon\n# Crew call 07:00\n4 ")
       and saved.contains("day Wed\naway 2\n2 ")
     expect saved.contains("2 3/8\n       # Needs high tide\n1 ")
 
-    _ = press(program, undo + "\x1b[C".repeat(3) + "\rtue\r" + quit)
+    _ = press(program, undo + right.repeat(3) + enter + "tue" + enter + quit)
     expect scenarios.run_command("--cast week.board").stdout.lines()[1..]
       == ["1,Mara,SW,,WF,,,2,0,1", "2,Elias,SW,,X,WF,,2,0,0"]
   })
@@ -167,7 +165,7 @@ fn text_in(file: Str) -> Text { read_file(file) else panic("there's no such file
 
 // Returns just after the editor has closed, before any save.
 fn edit_text(program: HostProcess, change: fn(Str) -> List<u8>) {
-  program.type_text("\x05")
+  program.type_text(open_editor)
   _ = tasks.sleep(500ms)
   [draft] = files_named("draft.board") else panic("the editor isn't open")
   write_file(draft, change(text_in(draft)))
@@ -234,7 +232,7 @@ test "Ctrl-R loads nothing if no copy can be kept" with scenarios {
 test "Ctrl-R saves a move that's waiting, and with nothing unsaved makes no copy" with scenarios {
   with_editor(() => {
     program = start_on(samples.cafe_week)
-    expect press(program, "\rtue\r" + reload).contains("Tue: 2 strips, 2 pg · Scene 1")
+    expect press(program, enter + "tue" + enter + reload).contains("Tue: 2 strips, 2 pg · Scene 1")
     expect file_outline() == "Mon:; Tue: 2 1; Thu!: 3; Fri: 4; Shelf:"
     expect press(program, undo).contains("Undone. Scene 1 is on Mon.")
 
@@ -285,8 +283,6 @@ test "whatever is loaded, each note ends up in the file, or in a copy that's nam
   })
 }
 
-const down = "\x1b[B"
-
 // Two programs have the board open. The colleague's locks Monday, and is stopped before that file
 // operation of its save. The scene gets my program, and then theirs.
 fn while_stalled(operation: Int, scene: concurrent fn(HostProcess, HostProcess)) {
@@ -296,7 +292,7 @@ fn while_stalled(operation: Int, scene: concurrent fn(HostProcess, HostProcess))
       operation,
       1m,
       () => {
-        theirs.type_text("\x0b")
+        theirs.type_text(lock)
         _ = tasks.sleep(30s)
       },
       _ => {
@@ -341,7 +337,7 @@ test "wherever a colleague's save stops, my keys are answered and nobody's work 
   last_operation = 17
   operation = each(1..=last_operation)
   ending = each(
-    StallEnd.key("\x03"),
+    StallEnd.key(interrupt),
     :key(reload),
     :signal(:term),
     :signal(:hup),
@@ -382,9 +378,9 @@ test "an edit that's saved as Latin-1 is refused, and can be discarded" with sce
     shown = press(program, "")
     expect shown.contains("Line 6: ") and shown.contains("UTF-8") and shown.contains("cast 2 Zo�")
 
-    discarded = press(program, "\x04" + undo)
+    discarded = press(program, discard + undo)
     expect discarded.contains("Mara, Zoë") and discarded.contains("nothing to undo")
-    expect press(program, "\x1b[A").contains("café")
+    expect press(program, up).contains("café")
     expect quit_from(program) == 0 and file_text() == samples.cafe_week
   })
 }
@@ -392,7 +388,7 @@ test "an edit that's saved as Latin-1 is refused, and can be discarded" with sce
 test "a file that has a � opens and saves, but an edit has to take it out" with scenarios {
   with_editor(() => {
     program = start_on(samples.cafe_week.replace("Zoë", "Zo�"))
-    _ = press(program, "\rtue\r")
+    _ = press(program, enter + "tue" + enter)
     expect file_outline() == "Mon:; Tue: 2 1; Thu!: 3; Fri: 4; Shelf:"
     edit_text(program, text => copy text.bytes)
     expect press(program, "").contains("Nothing was changed.")

@@ -1,22 +1,11 @@
 // A Session runs the view with no terminal.
 import ./board_text
 import ./grid_model
+import ./keyboard {
+  backspace, cast_key, delete, discard, down, end, enter, escape, home, left, lock, open_editor,
+  page_down, page_up, pasted, redo, right, tab, undo, up,
+}
 import ./samples { board_of, outline_of }
-
-const up = "\x1b[A"
-const down = "\x1b[B"
-const right = "\x1b[C"
-const left = "\x1b[D"
-const home = "\x1b[H"
-const end = "\x1b[F"
-const delete = "\x1b[3~"
-const enter = "\r"
-const escape = "\x1b"
-const lock = "\x0b"
-const open_editor = "\x05"
-const cast_key = "\x0f"
-const undo = "\x1a"
-const redo = "\x19"
 
 const week = """
   cast 1 Mara
@@ -150,7 +139,7 @@ test "typed letters jump to a strip, and the arrows go through the other matches
 test "a strip that's found is picked up, but nothing is when there's no match" {
   var screen = week_screen()
   expect screen.press("lampé" + "x" + enter).contains("Find: lampéx_  no match")
-  expect screen.press("\x7f\x7f" + enter + up).contains("↕ 2 ")
+  expect screen.press(backspace + backspace + enter + up).contains("↕ 2 ")
   expect screen.outline() == "Mon: 1 12 2; Tue:; Wed!: 3; Thu:; Shelf: 21"
 }
 
@@ -302,7 +291,7 @@ test "an edit can't take a strip across a locked day, and can be discarded" {
   shown = screen.edit_text(open_editor, "day Tue\n", "day Tue\nlocked day Wed\nday Fri\n")
   expect shown.contains("another day has that name")
   expect screen.edit_text(enter, "locked day Wed\n3", "3").contains("Wed is locked, so scene 2")
-  expect not screen.press("\x04").contains("Your edit") and screen.outline() == week_outline
+  expect not screen.press(discard).contains("Your edit") and screen.outline() == week_outline
 }
 
 type Press = arrow(u8) | letter(u8) | command(u8) | rewrite
@@ -312,7 +301,7 @@ test "whatever is pressed, undoing it all brings back the first board" (presses:
   for press in presses.first_items(40) {
     _ = match press {
       :arrow(n) => screen.press([up, down, left, right, enter, enter, end][n % 7])
-      :letter(n) => screen.press(["t", "m", "s", "1", "k", " ", "\x7f", escape][n % 8])
+      :letter(n) => screen.press(["t", "m", "s", "1", "k", " ", backspace, escape][n % 8])
       :command(n) => screen.press([delete, lock, undo, redo][n % 4])
       :rewrite => screen.edit_text(open_editor, "day Tue\n", "day Tue\n# Rain\n")
     }
@@ -407,7 +396,7 @@ test "the rows and totals on the screen follow every change, undo and redo" (dee
   for deed in deeds {
     revision = screen.app.history.revision
     screen.perform(deed)
-    shown = screen.press(if screen.app.mode is :mending(_) { "\x04" } else { escape })
+    shown = screen.press(if screen.app.mode is :mending(_) { discard } else { escape })
     if deed is :undo {
       now = max(now - 1, 0)
     } else if deed is :redo {
@@ -425,9 +414,9 @@ test "the rows and totals on the screen follow every change, undo and redo" (dee
 
 test "Page Down, Page Up and Home move the cursor further" {
   var screen = Screen.new(board_of("Mon: {List.filled_by(30, i => "{i + 1}").join(" ")}"))
-  expect screen.press("\x1b[6~\x1b[6~").contains("› 21 ")
-  expect screen.press("\x1b[5~").contains("› 11 ")
-  expect screen.press("\x1b[H").contains("› ━━ Mon")
+  expect screen.press(page_down + page_down).contains("› 21 ")
+  expect screen.press(page_up).contains("› 11 ")
+  expect screen.press(home).contains("› ━━ Mon")
 }
 
 test "after the file is loaded twice, one undo puts the user's own board back" {
@@ -442,7 +431,7 @@ test "nothing is a step to undo unless it changes the board" (deeds: Deeds) {
   for deed in deeds {
     (revision, text) = (screen.app.history.revision, screen.app.text_to_edit())
     screen.perform(deed)
-    _ = screen.press(if screen.app.mode is :mending(_) { "\x04" } else { escape })
+    _ = screen.press(if screen.app.mode is :mending(_) { discard } else { escape })
     expect (screen.app.history.revision == revision) == (screen.app.text_to_edit() == text)
   }
 }
@@ -551,9 +540,9 @@ const other_keys: List<Text> = [
   "N",
   "4",
   " ",
-  "\x1b[200~y\x1b[201~",
-  "\x04",
-  "\t",
+  pasted("y"),
+  discard,
+  tab,
   enter,
   down,
   right,
@@ -576,7 +565,7 @@ fn Screen.strike(edit self, stroke: Stroke) -> Text {
     :rewrite(version) => {
       _ = @press(open_editor)
       if @session.take_hand_over() { @app.accept_edit(samples.text_of(version.outline)) }
-      @press(if @app.mode is :mending(_) { "\x04" } else { "" })
+      @press(if @app.mode is :mending(_) { discard } else { "" })
     }
     :load(version) => {
       if not keys.handle(edit @app, :key(:char('r'), :ctrl)) {
@@ -896,7 +885,13 @@ test "the same day, or two empty days, are nothing to swap, even if they're lock
 test "Enter does nothing while the swap's prompt shows no day, and Esc gives up" {
   var screen = rainy_screen()
   before = screen.press(home)
-  for keys in [enter, enter, " " + enter, "w\x7f" + enter, "\x7f" + down + delete + enter] {
+  for keys in [
+    enter,
+    enter,
+    " " + enter,
+    "w" + backspace + enter,
+    backspace + down + delete + enter,
+  ] {
     expect screen.press(keys).lines().has("Swap with: _")
   }
 
@@ -1047,7 +1042,7 @@ test "a lock's message leaves the open prompt in sight" {
   refused = screen.press(enter + "fri" + enter)
   expect refused.contains("Thu is locked")
   expect refused.lines().has("Send to: fri_  1 of 1  → Fri  Away: Zoë.")
-  expect screen.press("\x7f\x7f\x7ftue" + enter).contains("Scene 1 is now on Tue.")
+  expect screen.press(backspace.repeat(3) + "tue" + enter).contains("Scene 1 is now on Tue.")
 
   _ = screen.press(swap_from(0) + "tue")
   for message in ["Mon is locked.", "Mon is unlocked."] {
