@@ -1,21 +1,12 @@
 import sim
-import system { FakeDisk }
 import tasks
-import ./samples { board_of, outline_of, text_of }
+import ./samples { board_of, disk_with_board, outline_of, saved_outline }
 
 const first = "Mon: 1 2; Shelf:"
 const second = "Mon: 2 1; Shelf:"
 const third = "Mon: 2; Shelf: 1"
 
-fn disk_with_board() -> FakeDisk {
-  var disk = FakeDisk.new()
-  disk.files["week.board"] = copy text_of(first).bytes
-  disk
-}
-
-with Fs, Disk, FileInfo, FileControl = disk_with_board()
-
-fn saved_outline() -> Text { outline_of(open("week.board").1) }
+with Fs, Disk, FileInfo, FileControl = disk_with_board(first)
 
 test "a missing file is an empty board, and is made by the first save" {
   var (file, board) = open_or_start("new.board")

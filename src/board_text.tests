@@ -1,4 +1,4 @@
-import ./samples { second_help }
+import ./samples { first_help, second_help }
 
 const tidy = """
   # The Lighthouse
@@ -154,13 +154,6 @@ table Wording  | text: Str {
   like_help    | "Lines are: to be learned by Friday"
   longer_help  | "Lines are:  cast NUMBER NAME,  day NAME,  locked day NAME,  shelf, and so on"
 }
-
-// Files that were saved before characters had notes begin with this.
-const first_help = """
-  ;; Lines are:  cast NUMBER NAME,  day NAME,  locked day NAME,  shelf,
-  ;;             SCENE | SET | CAST NUMBERS | PAGES    for a strip, and
-  ;;             # NOTE    for a note on the day or strip above it.
-  """
 
 fn Heading.written(self) -> Text {
   match self {

@@ -250,7 +250,7 @@ fn Screen.carry_out(edit self, doing: Doing) {
       @app.load(board_text.read(samples.cast_week.replace("day Thu\n", "away {number}, 7\n")))
       ""
     }
-    :undo => if @press(undo).contains(question) { @press("y") } else { "" }
+    :undo => if @press(undo).contains(samples.undo_question) { @press("y") } else { "" }
     :redo => @press(redo)
   }
 }

@@ -2,23 +2,17 @@
 import exec { FakeExec, FakeStreams, Script, Scripts }
 import io
 import sockets { FakeSignals }
-import system { FakeDisk, FakeEnv, FakeLog, FakeStdin, FakeStdout }
+import system { FakeEnv, FakeLog, FakeStdin, FakeStdout }
 import tasks
 import unix { FakeProcess, FakeStderr, FakeTerminal }
 import extra/tui
 import ./keyboard {
   delete, enter, interrupt, lock, open_editor, quit, redo, reload, right, undo, up,
 }
-import ./samples
-
-fn disk_with_board() -> FakeDisk {
-  var disk = FakeDisk.new()
-  disk.files["week.board"] = copy samples.text_of("Mon: 1 2; Tue: 3").bytes
-  disk
-}
+import ./samples { disk_with_board, saved_outline }
 
 with Env = FakeEnv { vars: Map(), arguments: ["week.board"] },
-  Fs, Disk, FileInfo, FileControl = disk_with_board(),
+  Fs, Disk, FileInfo, FileControl = disk_with_board("Mon: 1 2; Tue: 3"),
   Log = FakeLog.new(),
   Signals = FakeSignals.new(),
   Stderr = FakeStderr {},
@@ -28,8 +22,6 @@ with Env = FakeEnv { vars: Map(), arguments: ["week.board"] },
 
 const move_first_strip = enter + right
 const after_move = "Mon: 2; Tue: 3 1; Shelf:"
-
-fn saved_outline() -> Text { samples.outline_of(board_file.open("week.board").1) }
 
 test "Ctrl-Q quits, and the terminal is put back" {
   // If the key were lost, the program would rightly keep running.

@@ -1,6 +1,8 @@
 // Boards for tests, in a short form such as "Mon: 1 2; Tue!: 3; Shelf: 4", where ! is a lock.
 import idmap { Id }
+import system { FakeDisk }
 import ./board { Board, Day, Place, Scene }
+import ./board_file
 import ./board_text
 
 // Each scene is as many eighths long as its number says.
@@ -51,6 +53,15 @@ pub fn place_named(board: Board, name: Str) -> Place {
   if name == "Shelf" { :shelf } else { :day(day_named(board, name)) }
 }
 
+// A disk with that board in week.board.
+pub fn disk_with_board(outline: Str) -> FakeDisk {
+  var disk = FakeDisk.new()
+  disk.files["week.board"] = copy text_of(outline).bytes
+  disk
+}
+
+pub fn saved_outline() -> Text { outline_of(board_file.open("week.board").1) }
+
 // A board with cast, a note and names that were pasted from a script.
 pub const second_draft = """
   # Second draft
@@ -86,13 +97,6 @@ pub const cast_week = """
   shelf
   5 | EXT. BOAT - DAY | 2, 3 | 1
 
-  """
-
-// Files that were saved before there were away days begin with this.
-pub const second_help = """
-  ;; Lines are:  cast NUMBER NAME,  day NAME,  locked day NAME,  shelf,
-  ;;             SCENE | SET | CAST NUMBERS | PAGES    for a strip, and
-  ;;             # NOTE    for a note on the character, day or strip above it.
   """
 
 // Elias is away on Wednesday, and there's one hold day.
@@ -133,3 +137,21 @@ pub const cafe_week = """
   4 | EXT. CLIFF - DAY | 1 | 1
 
   """
+
+// Files that were saved before characters had notes begin with this.
+pub const first_help = """
+  ;; Lines are:  cast NUMBER NAME,  day NAME,  locked day NAME,  shelf,
+  ;;             SCENE | SET | CAST NUMBERS | PAGES    for a strip, and
+  ;;             # NOTE    for a note on the day or strip above it.
+  """
+
+// Files that were saved before there were away days begin with this.
+pub const second_help = """
+  ;; Lines are:  cast NUMBER NAME,  day NAME,  locked day NAME,  shelf,
+  ;;             SCENE | SET | CAST NUMBERS | PAGES    for a strip, and
+  ;;             # NOTE    for a note on the character, day or strip above it.
+  """
+
+// What the program asks before it undoes a load.
+pub const undo_question =
+  "Undoing this saves your old board over the one that was loaded. Go on? (y/n)"

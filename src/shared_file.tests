@@ -12,7 +12,6 @@ import ./keyboard {
 import ./main
 import ./samples
 
-const question = "Undoing this saves your old board over the one that was loaded. Go on? (y/n)"
 const with_scene_9 = "Mon: 1 2; Tue!: 3; Wed: 4; New Year’s Eve:; Shelf: 9"
 
 fn start_on_second_draft() -> HostProcess { start_on(samples.second_draft) }
@@ -38,7 +37,9 @@ fn shelve(program: HostProcess, number: Str) {
   _ = press(program, delete)
 }
 
-fn file_text() -> Text { read_file("week.board") else panic("the file has gone") }
+fn text_in(file: Str) -> Text { read_file(file) else panic("there's no such file") }
+
+fn file_text() -> Text { text_in("week.board") }
 
 fn file_outline() -> Text { samples.outline_of(board_text.read(file_text())) }
 
@@ -54,7 +55,8 @@ test "Ctrl-Z that's pressed too often stops at a load, and n leaves redo as it w
     shelve(program, "4")
     shown = press(program, undo.repeat(5))
     expect file_outline() == with_scene_9
-    expect shown.contains(question) and shown.contains("Wed: 1 strip, 3/8 pg · Scene 4")
+    expect shown.contains(samples.undo_question)
+      and shown.contains("Wed: 1 strip, 3/8 pg · Scene 4")
 
     expect press(program, "n" + redo).contains("Redone. Scene 4 is on Shelf.")
     program.type_text(quit)
@@ -69,12 +71,14 @@ test "y undoes a load, which asks again after a redo" with scenarios {
     program = start_on_second_draft()
     shelve(program, "2")
     someone_adds_scene_9()
-    expect press(program, reload + undo).contains(question)
+    expect press(program, reload + undo).contains(samples.undo_question)
     expect not press(program, "y").contains("BOAT") and file_outline() == mine
 
     shown = press(program, redo)
-    expect shown.contains("BOAT") and not shown.contains(question) and file_outline() == "{mine} 9"
-    expect press(program, undo).contains(question)
+    expect shown.contains("BOAT")
+      and not shown.contains(samples.undo_question)
+      and file_outline() == "{mine} 9"
+    expect press(program, undo).contains(samples.undo_question)
     expect press(program, "y" + undo).contains("Undone. Scene 2 is on Mon.")
     expect file_outline() == "Mon: 1 2; Tue!: 3; Wed: 4; New Year’s Eve:; Shelf:"
   })
@@ -86,7 +90,7 @@ test "other keys don't answer the question, and quitting keeps the loaded board"
     program = start_on_second_draft()
     someone_adds_scene_9()
     asked = press(program, reload + undo)
-    expect asked.contains(question) and asked.contains("BOAT")
+    expect asked.contains(samples.undo_question) and asked.contains("BOAT")
     for key in [enter, delete, "4", lock, open_editor, reload, redo, undo] {
       expect press(program, key) == asked
     }
@@ -118,7 +122,9 @@ test "someone else's away day is loaded into the grid, and a yes undoes that" wi
     expect press(program, reload).contains("Mara   SW!")
 
     asked = press(program, undo)
-    expect asked.contains(question) and asked.contains("SW!") and press(program, " ") == asked
+    expect asked.contains(samples.undo_question)
+      and asked.contains("SW!")
+      and press(program, " ") == asked
     expect press(program, "y").contains("Mara   SW ")
     expect not file_text().contains("\naway")
     expect file_text().lines().all(line => not line.trim().starts_with("#"))
@@ -129,7 +135,7 @@ test "a swap is saved with each note below its owner, and --cast follows it" wit
   scenarios.run(main.main, autostart: false, () => {
     program = start_on(samples.rainy_week)
     expect press(program, up + enter + "wed" + enter).contains("Swapped Mon and Wed.")
-    saved = read_file("week.board") else panic("it's there")
+    saved = file_text()
     expect saved.contains("day Mon\n# Crew call 07:00\n4 ")
       and saved.contains("day Wed\naway 2\n2 ")
     expect saved.contains("2 3/8\n       # Needs high tide\n1 ")
@@ -160,8 +166,6 @@ fn with_editor(scene: fn()) {
 fn files_named(part: Str) -> List<Text> {
   main_host().edit_disk(disk => disk.files.keys().filter(name => name.contains(part)))
 }
-
-fn text_in(file: Str) -> Text { read_file(file) else panic("there's no such file") }
 
 // Returns just after the editor has closed, before any save.
 fn edit_text(program: HostProcess, change: fn(Str) -> List<u8>) {
@@ -206,7 +210,7 @@ test "Ctrl-R copies a board that couldn't be saved, and says so then and at the 
     shown = press(program, reload)
     expect shown.contains(was_copied) and not shown.contains("Not saved:")
     expect copies().map(name => text_in(name)) == [my_board()]
-    expect press(program, undo).contains(question)
+    expect press(program, undo).contains(samples.undo_question)
 
     expect quit_from(program) == 0 and file_text() == samples.cafe_week + "# Theirs\n"
     expect copies().size == 1 and program.terminal_output().contains("copied to {copies()[0]}")

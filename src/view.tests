@@ -385,7 +385,7 @@ fn Screen.perform(edit self, deed: Deed) {
     :lengthen => @app.accept_edit(@app.text_to_edit().replace("| 3/8", "| 10 7/8"))
     :rewrite(version) => @app.accept_edit(samples.text_of(version.outline))
     :load(version) => @app.load(board_of(version.outline))
-    :undo => if @press(undo).contains(question) { _ = @press("y") }
+    :undo => if @press(undo).contains(samples.undo_question) { _ = @press("y") }
     :redo => _ = @press(redo)
   }
 }
@@ -533,8 +533,6 @@ test "a strip's time goes by its set's words, whatever is between them" (
   expect strip_color(set) == if is_night { 153 } else { 255 }
 }
 
-const question = "Undoing this saves your old board over the one that was loaded. Go on? (y/n)"
-
 const other_keys: List<Text> = [
   "Y",
   "N",
@@ -603,7 +601,7 @@ test "whatever is pressed, a load is undone only by a yes, and nothing else asks
       steps.push(Step { text, is_load: stroke is :load(_) })
     }
 
-    expect text == steps[now].text and shown.contains(question) == is_asking
+    expect text == steps[now].text and shown.contains(samples.undo_question) == is_asking
   }
 
   expect now == 0
