@@ -5,6 +5,7 @@ import ./keyboard {
   undo, up,
 }
 import ./samples { board_of }
+import ./screen_tests/rig { Screen, SetLetters, cast_screen, column_of, notes_line }
 
 fn is_grid(shown: Str) -> Bool { shown.contains("Work  Hold Shelf") }
 

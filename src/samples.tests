@@ -155,3 +155,34 @@ pub const second_help = """
 // What the program asks before it undoes a load.
 pub const undo_question =
   "Undoing this saves your old board over the one that was loaded. Go on? (y/n)"
+
+// Wednesday is locked, and Thursday is empty.
+pub const week = """
+  cast 1 Mara
+  cast 2 Elias
+  day Mon
+  # Crew call 07:00
+  1 | INT. KITCHEN - DAY | 1 | 2 3/8
+  # Needs steam
+  12 | EXT. PIER - NIGHT | 1, 2 | 7/8
+  day Tue
+  2 | INT. LAMP ROOM - NIGHT | 2 | 1
+  locked day Wed
+  3 | EXT. CLIFF - DAY | | 4/8
+  day Thu
+  shelf
+  21 | INT. KITCHEN - NIGHT | 2, 9 | 1/8
+  """
+
+pub const week_outline = "Mon: 1 12; Tue: 2; Wed!: 3; Thu:; Shelf: 21"
+
+// Days that are named as on a call sheet.
+pub const call_sheet: List<Text> = [
+  "Day 1 Mon 22 Mar",
+  "Day 2 Tue 23 Mar",
+  "Day 9 Thu 1 Apr",
+  "Day 12 Tue 6 Apr",
+  "Day 15 Fri 9 Apr",
+  "Day 16 Mon 12 Apr",
+  "Day 22 Tue 20 Apr",
+]

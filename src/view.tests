@@ -1,50 +1,17 @@
-// A Session runs the view with no terminal.
 import ./board_text
 import ./grid_model
 import ./keyboard {
   backspace, cast_key, delete, discard, down, end, enter, escape, home, left, lock, open_editor,
   page_down, page_up, pasted, redo, right, tab, undo, up,
 }
-import ./samples { board_of, outline_of }
-
-const week = """
-  cast 1 Mara
-  cast 2 Elias
-  day Mon
-  # Crew call 07:00
-  1 | INT. KITCHEN - DAY | 1 | 2 3/8
-  # Needs steam
-  12 | EXT. PIER - NIGHT | 1, 2 | 7/8
-  day Tue
-  2 | INT. LAMP ROOM - NIGHT | 2 | 1
-  locked day Wed
-  3 | EXT. CLIFF - DAY | | 4/8
-  day Thu
-  shelf
-  21 | INT. KITCHEN - NIGHT | 2, 9 | 1/8
-  """
-
-type Screen { app: App, session: ui.Session }
-
-fn Screen.new(take board: Board, size: (Int, Int) = (80, 24)) -> Screen {
-  Screen { app: App.new(board), session: ui.Session.new(size) }
+import ./samples { board_of }
+import ./screen_tests/rig {
+  Columns, Screen, SetLetters, cast_screen, column_of, notes_line, rainy_screen, swap_from,
+  week_screen,
 }
-
-fn week_screen() -> Screen { Screen.new(board_text.read(week)) }
-
-// Returns the text on the screen after these keys are typed.
-fn Screen.press(edit self, typed: Str) -> Text {
-  @session.send_keys(typed, uses_alt: false)
-  frame = @session.render((edit provider) => with ui.View = edit provider { show(edit @app) })
-  frame.text()
-}
-
-fn Screen.outline(self) -> Text { outline_of(@app.board()) }
-
-const week_outline = "Mon: 1 12; Tue: 2; Wed!: 3; Thu:; Shelf: 21"
 
 test "the screen shows the strips, each day's total and the shelf" {
-  var screen = Screen.new(board_text.read(week), (72, 17))
+  var screen = Screen.new(board_text.read(samples.week), (72, 17))
   expect screen.press("").lines()[..15].join("\n") == """
       ━━ Mon ━━                           3 2/8 pg │› Mon             3 2/8
     › 1    INT. KITCHEN - DAY *     1        2 3/8 │  Tue                 1
@@ -81,7 +48,7 @@ test "a long board scrolls to the cursor" {
 
 test "any size of screen can be drawn" {
   size = (each(0, 1, 9, 40, 72), each(0, 1, 4, 7, 50))
-  var screen = Screen.new(board_text.read(each("", week)), size)
+  var screen = Screen.new(board_text.read(each("", samples.week)), size)
   expect screen.press(end).lines().size <= size.1
 }
 
@@ -115,7 +82,7 @@ test "undo and redo go to what they change" {
   _ = screen.press(lock + right + down + delete + up)
   expect screen.press(undo).contains("› 2 ")
   expect screen.press(undo).contains("Undone. Mon is unlocked.")
-  expect screen.press(undo).contains("nothing to undo") and screen.outline() == week_outline
+  expect screen.press(undo).contains("nothing to undo") and screen.outline() == samples.week_outline
   expect screen.press(redo + redo).contains("Redone. Scene 2 is on Shelf.")
   expect screen.outline() == "Mon!: 1 12; Tue:; Wed!: 3; Thu:; Shelf: 21 2"
 }
@@ -161,18 +128,9 @@ test "a strip stays where it is if it's sent past a lock, to its own day or nowh
     ("tue" + escape, "› 1 "),
   )
   var screen = week_screen()
-  expect screen.press(enter + name + enter).contains(message) and screen.outline() == week_outline
+  expect screen.press(enter + name + enter).contains(message)
+    and screen.outline() == samples.week_outline
 }
-
-const call_sheet: List<Text> = [
-  "Day 1 Mon 22 Mar",
-  "Day 2 Tue 23 Mar",
-  "Day 9 Thu 1 Apr",
-  "Day 12 Tue 6 Apr",
-  "Day 15 Fri 9 Apr",
-  "Day 16 Mon 12 Apr",
-  "Day 22 Tue 20 Apr",
-]
 
 // Picks up the one strip, which is on the shelf, and types. The prompt then has to show the place
 // with this name, and Enter has to send the strip there.
@@ -200,11 +158,11 @@ test "a day that's named as on a call sheet is chosen by its number or its date"
     ("d15", "Day 15 Fri 9 Apr"),
     ("sh", "Shelf"),
   )
-  expect_sent_to(call_sheet, typed, name)
+  expect_sent_to(samples.call_sheet, typed, name)
 }
 
 test "a day that isn't on the call sheet has no match" {
-  var screen = Screen.new(samples.board_with_days(call_sheet))
+  var screen = Screen.new(samples.board_with_days(samples.call_sheet))
   expect screen.press(enter + "day 40").contains("no match")
 }
 
@@ -223,7 +181,7 @@ test "Enter sends the strip where the prompt shows, unless a lock is in the way"
   locked: Position,
   downs: Position,
 ) {
-  var board = samples.board_with_days(call_sheet)
+  var board = samples.board_with_days(samples.call_sheet)
   strip = samples.strip_named(board, "1")
   _ = board.move(board.move_to_end(strip, board.place_at(from)))
   if board.place_at(locked) is :day(day) { board.set_lock(day, true) }
@@ -232,9 +190,9 @@ test "Enter sends the strip where the prompt shows, unless a lock is in the way"
   shown = screen.press(enter + each("day 2", "apr", "h", "day 40") + down.repeat(downs))
   said = screen.press(enter)
 
-  names = call_sheet + ["Shelf"]
+  names = samples.call_sheet + ["Shelf"]
   to = names.find_where(name => shown.contains("→ {name}")) else from
-  shelf = call_sheet.size
+  shelf = samples.call_sheet.size
   is_on_route = if from == shelf or to == shelf {
     locked == from or locked == to
   } else {
@@ -244,14 +202,6 @@ test "Enter sends the strip where the prompt shows, unless a lock is in the way"
   is_refused = from != to and locked != shelf and is_on_route
   expect said.contains("is locked") == is_refused
   expect screen.app.board().place_of(strip) == board.place_at(if is_refused { from } else { to })
-}
-
-// Presses a key that opens the editor, and there replaces one piece of text with another.
-fn Screen.edit_text(edit self, key: Str, from: Str, to: Str) -> Text {
-  _ = @press(key)
-  expect @session.take_hand_over()
-  @app.accept_edit(@app.text_to_edit().replace(from, to))
-  @press("")
 }
 
 test "a note from the editor is shown, and can be undone" {
@@ -271,7 +221,7 @@ test "an edit that changes nothing leaves nothing to undo" {
 test "a scene that an edit removes is named" {
   var screen = week_screen()
   expect screen.edit_text(open_editor, "\n1 ", "\n;; ").contains("Removed 1 scene (^Z to undo): 1")
-  expect screen.press(undo).contains("Undone.") and screen.outline() == week_outline
+  expect screen.press(undo).contains("Undone.") and screen.outline() == samples.week_outline
 }
 
 test "an edit with a mistake is kept until it's mended" {
@@ -291,7 +241,8 @@ test "an edit can't take a strip across a locked day, and can be discarded" {
   shown = screen.edit_text(open_editor, "day Tue\n", "day Tue\nlocked day Wed\nday Fri\n")
   expect shown.contains("another day has that name")
   expect screen.edit_text(enter, "locked day Wed\n3", "3").contains("Wed is locked, so scene 2")
-  expect not screen.press(discard).contains("Your edit") and screen.outline() == week_outline
+  expect not screen.press(discard).contains("Your edit")
+    and screen.outline() == samples.week_outline
 }
 
 type Press = arrow(u8) | letter(u8) | command(u8) | rewrite
@@ -311,21 +262,13 @@ test "whatever is pressed, undoing it all brings back the first board" (presses:
   }
 
   _ = screen.press(undo.repeat(min(presses.size, 40)))
-  expect screen.app.text_to_edit() == board_text.write(board_text.read(week))
+  expect screen.app.text_to_edit() == board_text.write(board_text.read(samples.week))
 }
 
 fn in_pages(eighths: Int) -> Text {
   whole = if eighths >= 8 or eighths == 0 { "{eighths / 8}" } else { "" }
   part = if eighths % 8 > 0 { "{eighths % 8}/8" } else { "" }
   "{whole} {part}".trim()
-}
-
-// The lines of one column of the screen that aren't blank, without the cursor or any padding.
-fn column_of(shown: Str, column: Size) -> List<Text> {
-  cells = shown.lines()
-    .filter_map(line => if line.contains("│") { line.split_text("│").get(column) } else { none })
-  lines = cells.map(cell => cell.words().filter(word => word != "›" and word != "↕").join(" "))
-  lines.filter(line => not line.is_empty())
 }
 
 // Works out every row and total of a sample board without its sections or its layout.
@@ -423,7 +366,7 @@ test "after the file is loaded twice, one undo puts the user's own board back" {
   var screen = week_screen()
   for _ in 0..2 { screen.app.load(board_of("Mon: 1")) }
   _ = screen.press(undo + "y")
-  expect screen.outline() == week_outline
+  expect screen.outline() == samples.week_outline
 }
 
 test "nothing is a step to undo unless it changes the board" (deeds: Deeds) {
@@ -441,9 +384,6 @@ test "a strip with a long set still shows that it has notes" {
   var screen = Screen.new(board)
   expect screen.press("").contains("… *")
 }
-
-type Columns = Int where 40 <= it <= 120
-type SetLetters = Int where 0 <= it <= 100
 
 test "a row's marks and page count are shown, however long its text is" (
   columns: Columns,
@@ -682,8 +622,6 @@ test "one edit may renumber a scene and take it across a locked day, and names t
   expect screen.outline() == "Mon:; Tue!:; Wed: 2; Shelf:"
 }
 
-fn cast_screen() -> Screen { Screen.new(board_text.read(samples.cast_week)) }
-
 test "an edit with a bad away line is refused, with that line's number" {
   (from, to) = each(
     ("day Mon\n", "day Mon\naway\n"),
@@ -716,12 +654,6 @@ test "sending a strip to a day when its cast is away warns, and marks the strip 
   expect column_of(shown, 1).has("Tue ! 1 2/8") and shown.count("!") == 3
   expect notes_line(shown) == "Away: Elias." and notes_line(screen.press(up)) == ""
   expect not screen.press(undo).contains("!")
-}
-
-fn notes_line(shown: Str) -> Text {
-  lines = shown.lines()
-  rule = lines.find_last_where(line => line.starts_with("──")) else panic("there's a rule")
-  lines[rule + 2].trim_end()
 }
 
 test "the prompt warns only of a clash on the day that it shows" {
@@ -800,11 +732,6 @@ test "whatever is moved, the hold days that are announced are a plain model's" (
     expect before == after or shown.contains("Hold days: {before} → {after}.")
   }
 }
-
-fn rainy_screen() -> Screen { Screen.new(board_text.read(samples.rainy_week)) }
-
-// The keys that go to a day's banner and press Enter there.
-fn swap_from(position: Size) -> Text { home + right.repeat(position) + enter }
 
 test "two days swap their strips, from either one's banner, and every note stays with its owner" {
   (from, typed, message, banner) = each(
@@ -909,7 +836,7 @@ test "only a day's banner starts a swap, and has it in the key hints" {
 }
 
 test "a swap offers days as a held strip does, without the shelf" {
-  board = samples.board_with_days(call_sheet + ["Shelter"])
+  board = samples.board_with_days(samples.call_sheet + ["Shelter"])
   typed = each("day 2", "22", "apr", "d15", "sh", "e", "shelf")
   offered = search.for_places(board, typed).matches.filter(place => place is :day(_))
   var screen = Screen.new(board)
