@@ -6,6 +6,7 @@ import ./keyboard {
 }
 import ./samples { board_of }
 import ./screen_tests/rig { Screen, SetLetters, cast_screen, column_of, notes_line }
+import ./screen_tests/actions { Changes, perform, settle }
 
 fn is_grid(shown: Str) -> Bool { shown.contains("Work  Hold Shelf") }
 
@@ -227,52 +228,28 @@ fn marked_in(board: Board) -> (List<Text>, List<Text>) {
   (rows, days)
 }
 
-type GridRow = Int where 0 <= it < 4
-type GridDay = Int where 0 <= it < 5
-
-type Doing =
-  | find_and(SceneNumber, Gesture)
-  | toggle(GridRow, GridDay)
-  | rewrite(GridRow)
-  | load(GridRow)
-  | undo
-  | redo
-
-type Doings = List<Doing> where it.size <= 15
-
-// Each of these starts and ends in the grid.
-fn Screen.carry_out(edit self, doing: Doing) {
-  _ = match doing {
-    :find_and(number, gesture) => @press("{cast_key}{number}{gesture.keys}{cast_key}")
-    :toggle(row, day) =>
-      @press(up.repeat(6) + left.repeat(6) + down.repeat(row) + right.repeat(day) + " ")
-    :rewrite(number) => @edit_text(open_editor, "day Mon\n", "day Mon\naway {number}\n")
-    :load(number) => {
-      @app.load(board_text.read(samples.cast_week.replace("day Thu\n", "away {number}, 7\n")))
-      ""
-    }
-    :undo => if @press(undo).contains(samples.undo_question) { @press("y") } else { "" }
-    :redo => @press(redo)
-  }
-}
-
-test "the grid, its totals and every ! follow each change, undo, redo and load" (doings: Doings) {
+test "the grid, its totals and every ! follow each change, undo, redo and load" (changes: Changes) {
+  boards = List.filled_by(4, at => samples.cast_week.replace("day Thu\n", "away {at}, 7\n"))
   var screen = cast_screen()
   first = screen.app.text_to_edit()
   _ = screen.press(cast_key)
-  for doing in doings {
+  for change in changes {
     outline = screen.outline()
-    screen.carry_out(doing)
-    if doing is :toggle(_, _) | :rewrite(_) { expect screen.outline() == outline }
+    _ = perform(edit screen, change, boards)
+    shown = settle(edit screen)
+    if change is :toggle_away(_, _) | :amend(_) { expect screen.outline() == outline }
 
     saved = board_text.read(screen.app.text_to_edit())
-    shown = screen.press("")
     expect rows_on(shown) == grid_model.rows_of(saved)
     expect shown.contains("\n{grid_model.hold_days_of(saved)} hold day")
     expect marked_on(screen.press(cast_key)) == marked_in(saved)
     _ = screen.press(cast_key)
   }
 
-  for _ in doings { screen.carry_out(:undo) }
+  for _ in changes {
+    _ = screen.press(undo)
+    _ = settle(edit screen)
+  }
+
   expect screen.app.text_to_edit() == first
 }

@@ -2,12 +2,16 @@ import ./board_text
 import ./grid_model
 import ./keyboard {
   backspace, cast_key, delete, discard, down, end, enter, escape, home, left, lock, open_editor,
-  page_down, page_up, pasted, redo, right, tab, undo, up,
+  page_down, page_up, redo, right, undo, up,
 }
 import ./samples { board_of }
 import ./screen_tests/rig {
   Columns, Screen, SetLetters, cast_screen, column_of, notes_line, rainy_screen, swap_from,
   week_screen,
+}
+import ./screen_tests/actions {
+  Action, Changes, Gesture, SceneNumber, arrow_keys, command_keys, hall_screen, letter_keys,
+  perform, settle, with_replay,
 }
 
 test "the screen shows the strips, each day's total and the shelf" {
@@ -245,23 +249,19 @@ test "an edit can't take a strip across a locked day, and can be discarded" {
     and screen.outline() == samples.week_outline
 }
 
-type Press = arrow(u8) | letter(u8) | command(u8) | rewrite
+type Keystroke = Action where it is :press(_) | :amend(:add_note)
 
-test "whatever is pressed, undoing it all brings back the first board" (presses: List<Press>) {
+test "whatever is pressed, undoing it all brings back the first board" (
+  keystrokes: List<Keystroke>,
+) {
   var screen = week_screen()
-  for press in presses.first_items(40) {
-    _ = match press {
-      :arrow(n) => screen.press([up, down, left, right, enter, enter, end][n % 7])
-      :letter(n) => screen.press(["t", "m", "s", "1", "k", " ", backspace, escape][n % 8])
-      :command(n) => screen.press([delete, lock, undo, redo][n % 4])
-      :rewrite => screen.edit_text(open_editor, "day Tue\n", "day Tue\n# Rain\n")
-    }
-
+  for action in keystrokes.first_items(40) {
+    _ = perform(edit screen, action)
     expect screen.app.layout.sections == screen.app.board().sections()
     if screen.app.held_strip() is some(strip) { expect screen.app.selected() == :strip(strip) }
   }
 
-  _ = screen.press(undo.repeat(min(presses.size, 40)))
+  _ = screen.press(undo.repeat(min(keystrokes.size, 40)))
   expect screen.app.text_to_edit() == board_text.write(board_text.read(samples.week))
 }
 
@@ -292,57 +292,16 @@ fn expect_drawn(app: App, shown: Str) {
   expect column_of(shown, 0) == rows and column_of(shown, 1) == day_list
 }
 
-type SceneNumber = Int where 1 <= it <= 5
-
-table Gesture | keys: Str {
-  move_up     | enter + up
-  move_down   | enter + down
-  day_before  | enter + left
-  day_after   | enter + right
-  send        | enter + "tue" + enter
-  swap        | escape + right + left + enter + "wed" + enter
-  shelve      | escape + delete
-  toggle_lock | lock
-}
-
-// The same scenes and days in other orders, so that their ids differ too.
-table Version | outline: Str {
-  first       | "Mon: 1 2; Tue: 3; Wed: 4; Shelf: 5"
-  reversed    | "Wed: 5 4; Tue!: 3; Mon: 2; Shelf: 1"
-  shorter     | "Tue: 4 5 1; Shelf:"
-}
-
-type Deed =
-  | find_and(SceneNumber, Gesture)
-  | lengthen
-  | rewrite(Version)
-  | load(Version)
-  | undo
-  | redo
-
-type Deeds = List<Deed> where it.size <= 20
-
-fn Screen.perform(edit self, deed: Deed) {
-  match deed {
-    :find_and(number, gesture) => _ = @press("{number}{gesture.keys}")
-    :lengthen => @app.accept_edit(@app.text_to_edit().replace("| 3/8", "| 10 7/8"))
-    :rewrite(version) => @app.accept_edit(samples.text_of(version.outline))
-    :load(version) => @app.load(board_of(version.outline))
-    :undo => if @press(undo).contains(samples.undo_question) { _ = @press("y") }
-    :redo => _ = @press(redo)
-  }
-}
-
-test "the rows and totals on the screen follow every change, undo and redo" (deeds: Deeds) {
-  var screen = Screen.new(board_of(Version.first.outline), (80, 40))
+test "the rows and totals on the screen follow every change, undo and redo" (changes: Changes) {
+  var screen = hall_screen((80, 40))
   var versions: List<Text> = [screen.app.text_to_edit()], now = 0
-  for deed in deeds {
+  for change in with_replay(changes) {
     revision = screen.app.history.revision
-    screen.perform(deed)
-    shown = screen.press(if screen.app.mode is :mending(_) { discard } else { escape })
-    if deed is :undo {
+    _ = perform(edit screen, change)
+    shown = settle(edit screen)
+    if change is :undo {
       now = max(now - 1, 0)
-    } else if deed is :redo {
+    } else if change is :redo {
       now = min(now + 1, versions.size - 1)
     } else if screen.app.history.revision != revision {
       now += 1
@@ -369,12 +328,12 @@ test "after the file is loaded twice, one undo puts the user's own board back" {
   expect screen.outline() == samples.week_outline
 }
 
-test "nothing is a step to undo unless it changes the board" (deeds: Deeds) {
-  var screen = Screen.new(board_of(Version.first.outline))
-  for deed in deeds {
+test "nothing is a step to undo unless it changes the board" (changes: Changes) {
+  var screen = hall_screen()
+  for change in changes {
     (revision, text) = (screen.app.history.revision, screen.app.text_to_edit())
-    screen.perform(deed)
-    _ = screen.press(if screen.app.mode is :mending(_) { discard } else { escape })
+    _ = perform(edit screen, change)
+    _ = settle(edit screen)
     expect (screen.app.history.revision == revision) == (screen.app.text_to_edit() == text)
   }
 }
@@ -473,72 +432,41 @@ test "a strip's time goes by its set's words, whatever is between them" (
   expect strip_color(set) == if is_night { 153 } else { 255 }
 }
 
-const other_keys: List<Text> = [
-  "Y",
-  "N",
-  "4",
-  " ",
-  pasted("y"),
-  discard,
-  tab,
-  enter,
-  down,
-  right,
-  delete,
-  lock,
-]
-
-type Stroke = undo | redo | yes | no | escape | other(u8) | rewrite(Version) | load(Version)
-type Strokes = List<Stroke> where it.size <= 30
-
-// As in main, nothing is edited or loaded unless the view lets its key through.
-fn Screen.strike(edit self, stroke: Stroke) -> Text {
-  match stroke {
-    :undo => @press(undo)
-    :redo => @press(redo)
-    :yes => @press("y")
-    :no => @press("n")
-    :escape => @press(escape)
-    :other(n) => @press(other_keys[n % other_keys.size])
-    :rewrite(version) => {
-      _ = @press(open_editor)
-      if @session.take_hand_over() { @app.accept_edit(samples.text_of(version.outline)) }
-      @press(if @app.mode is :mending(_) { discard } else { "" })
-    }
-    :load(version) => {
-      if not keys.handle(edit @app, :key(:char('r'), :ctrl)) {
-        @app.load(board_of(version.outline))
-      }
-
-      @press("")
-    }
-  }
+test "no other key answers the question, or does anything while it waits" {
+  key = each((arrow_keys + letter_keys + command_keys).filter(other => other != escape))
+  var screen = week_screen()
+  screen.app.load(board_of("Mon: 1 2; Tue:"))
+  asked = screen.press(undo)
+  expect asked.contains(samples.undo_question) and screen.press(key) == asked
 }
 
 type Step { text: Text, is_load: Bool = false }
+type UndoAction = Action where it is not :find_and(_, _) | :toggle_away(_, _) | :amend(_)
+type UndoActions = List<UndoAction> where it.size <= 30
 
 test "whatever is pressed, a load is undone only by a yes, and nothing else asks" (
-  strokes: Strokes,
+  actions: UndoActions,
 ) {
-  var screen = Screen.new(board_of(Version.first.outline))
+  var screen = hall_screen()
   var steps: List<Step> = [Step { text: screen.app.text_to_edit() }], now = 0, is_asking = false
 
   // The ending goes back through every step, so that each run meets the loads that it has made.
-  ending = List.filled(strokes.size, Stroke.undo).flat_map(back => [back, :yes])
-  for stroke in strokes + ending {
-    shown = screen.strike(stroke)
-    text = screen.app.text_to_edit()
+  step_back: List<UndoAction> = [:undo, :answer(:yes)]
+  ending = actions.flat_map(_ => step_back)
+  for action in actions + ending {
+    shown = perform(edit screen, action)
+    (key, text) = (action.key(), screen.app.text_to_edit())
     if is_asking {
-      if stroke is :yes { now -= 1 }
-      is_asking = stroke is not :yes | :no | :escape
-    } else if stroke is :undo {
+      if key == "y" { now -= 1 }
+      is_asking = key != "y" and key != "n" and key != escape
+    } else if key == undo {
       if steps[now].is_load { is_asking = true } else { now = max(now - 1, 0) }
-    } else if stroke is :redo {
+    } else if key == redo {
       now = min(now + 1, steps.size - 1)
     } else if text != steps[now].text {
       now += 1
       steps.truncate(now)
-      steps.push(Step { text, is_load: stroke is :load(_) })
+      steps.push(Step { text, is_load: action is :load(_) })
     }
 
     expect text == steps[now].text and shown.contains(samples.undo_question) == is_asking
