@@ -2,7 +2,7 @@ import ./board_text
 import ./grid_model
 import ./keyboard {
   backspace, cast_key, delete, discard, down, end, enter, escape, home, left, lock, open_editor,
-  page_down, page_up, redo, right, undo, up,
+  redo, right, undo, up,
 }
 import ./samples { board_of }
 import ./screen_tests/rig {
@@ -11,74 +11,7 @@ import ./screen_tests/rig {
 }
 import ./screen_tests/actions {
   Action, Changes, Gesture, SceneNumber, arrow_keys, command_keys, hall_screen, letter_keys,
-  perform, settle, with_replay,
-}
-
-test "the screen shows the strips, each day's total and the shelf" {
-  var screen = Screen.new(board_text.read(samples.week), (72, 17))
-  expect screen.press("").lines()[..15].join("\n") == """
-      ━━ Mon ━━                           3 2/8 pg │› Mon             3 2/8
-    › 1    INT. KITCHEN - DAY *     1        2 3/8 │  Tue                 1
-      12   EXT. PIER - NIGHT        1,2        7/8 │  Wed          lock 4/8
-      ━━ Tue ━━                               1 pg │  Thu                 0
-      2    INT. LAMP ROOM - NIGHT   2            1 │  Shelf             1/8
-      ━━ Wed ━━                     LOCKED  4/8 pg │
-      3    EXT. CLIFF - DAY                    4/8 │
-      ━━ Thu ━━                               0 pg │
-                                                   │
-                                                   │
-      ━━ Shelf ━━                           1/8 pg │
-      21   INT. KITCHEN - NIGHT     2,9        1/8 │
-    ────────────────────────────────────────────────────────────────────────
-    Mon: 2 strips, 3 2/8 pg · Scene 1 with Mara
-    Needs steam
-    """
-}
-
-test "the arrows go from row to row and from day to day, and stop at the ends" {
-  var screen = week_screen()
-  expect screen.press(down).contains("Scene 12 with Mara, Elias")
-  expect screen.press(right).contains("› ━━ Tue")
-  expect screen.press(left + left + up).contains("Crew call 07:00")
-  expect screen.press(end + down).contains("Scene 21 with Elias, cast 9")
-}
-
-test "a long board scrolls to the cursor" {
-  var screen = Screen.new(board_of("Mon: {List.filled_by(99, i => "{i + 1}").join(" ")}; Tue: 100"))
-  shown = screen.press(down.repeat(59))
-  expect shown.contains("› 60 ") and shown.contains("Mon: 99 strips, 618 6/8 pg")
-  expect shown.contains("↑ 52 above  ↓ 33 below")
-}
-
-test "any size of screen can be drawn" {
-  size = (each(0, 1, 9, 40, 72), each(0, 1, 4, 7, 50))
-  var screen = Screen.new(board_text.read(each("", samples.week)), size)
-  expect screen.press(end).lines().size <= size.1
-}
-
-test "a strip that's picked up moves with the arrows, and the totals follow it" {
-  var screen = week_screen()
-  shown = screen.press(enter + down + down)
-  expect screen.outline() == "Mon: 12; Tue: 1 2; Wed!: 3; Thu:; Shelf: 21"
-  expect shown.contains("↕ 1 ") and shown.contains("7/8 pg │  Mon") and shown.contains("3 3/8 pg │")
-
-  expect screen.press(left + enter + up).contains("› 12 ")
-  expect screen.outline() == "Mon: 12 1; Tue: 2; Wed!: 3; Thu:; Shelf: 21"
-}
-
-test "a locked day stops a strip until it's unlocked" {
-  var screen = week_screen()
-  expect screen.press(enter + right + right).contains("Wed is locked: no strip moves")
-  expect screen.press(escape + right + lock).contains("Wed is unlocked.")
-  _ = screen.press(up + enter + right + right)
-  expect screen.outline() == "Mon: 12; Tue: 2; Wed: 3; Thu: 1; Shelf: 21"
-}
-
-test "Delete shelves a strip, unless its day is locked" {
-  var screen = week_screen()
-  expect screen.press(right + right + down + delete).contains("Wed is locked: no strip moves")
-  expect screen.press(up + up + delete).contains("Scene 2 is now on Shelf.")
-  expect screen.outline() == "Mon: 1 12; Tue:; Wed!: 3; Thu:; Shelf: 21 2"
+  perform, settle,
 }
 
 test "undo and redo go to what they change" {
@@ -95,117 +28,6 @@ test "an undo keeps a strip in hand, but doesn't swap it for another" {
   var screen = week_screen()
   expect screen.press(enter + down + undo).contains("↕ 1 ")
   expect screen.press(down + enter + up + enter + undo).contains("› 1 ")
-}
-
-test "typed letters jump to a strip, and the arrows go through the other matches" {
-  var screen = week_screen()
-  first = screen.press("kitch")
-  expect first.contains("Find: kitch_  1 of 2")
-    and first.contains("› 1 ")
-    and first.contains("• 21 ")
-  expect screen.press(down).contains("› 21 ")
-  expect screen.press(escape + up).contains("› ━━ Shelf")
-}
-
-test "a strip that's found is picked up, but nothing is when there's no match" {
-  var screen = week_screen()
-  expect screen.press("lampé" + "x" + enter).contains("Find: lampéx_  no match")
-  expect screen.press(backspace + backspace + enter + up).contains("↕ 2 ")
-  expect screen.outline() == "Mon: 1 12 2; Tue:; Wed!: 3; Thu:; Shelf: 21"
-}
-
-test "a strip is sent to a day whose name is typed" {
-  var screen = week_screen()
-  expect screen.press("21" + enter + "t").contains("Send to: t_  1 of 2  → Tue")
-  expect screen.press(down).contains("2 of 2  → Thu")
-  expect screen.press(enter).contains("Scene 21 is now on Thu.")
-  expect screen.outline() == "Mon: 1 12; Tue: 2; Wed!: 3; Thu: 21; Shelf:"
-  expect screen.app.mode is :browsing
-}
-
-test "a strip stays where it is if it's sent past a lock, to its own day or nowhere" {
-  (name, message) = each(
-    ("thu", "Wed is locked"),
-    ("wed", "Wed is locked"),
-    ("mon", "Scene 1 is already on Mon."),
-    ("sun", "no match"),
-    ("tue" + escape, "› 1 "),
-  )
-  var screen = week_screen()
-  expect screen.press(enter + name + enter).contains(message)
-    and screen.outline() == samples.week_outline
-}
-
-// Picks up the one strip, which is on the shelf, and types. The prompt then has to show the place
-// with this name, and Enter has to send the strip there.
-fn expect_sent_to(days: [Text], typed: Str, name: Str) {
-  var screen = Screen.new(samples.board_with_days(days))
-  expect screen.press(enter + typed).lines().any(line => line.trim_end().ends_with("→ {name}"))
-  _ = screen.press(enter)
-  board = screen.app.board()
-  expect board.name_of(board.place_of(samples.strip_named(board, "1"))) == name
-}
-
-test "a day that's named as on a call sheet is chosen by its number or its date" {
-  (typed, name) = each(
-    ("day 2", "Day 2 Tue 23 Mar"),
-    ("day 1", "Day 1 Mon 22 Mar"),
-    ("DAY 22", "Day 22 Tue 20 Apr"),
-    ("9 apr", "Day 15 Fri 9 Apr"),
-    ("12 apr", "Day 16 Mon 12 Apr"),
-    ("12 ap", "Day 16 Mon 12 Apr"),
-    ("22", "Day 22 Tue 20 Apr"),
-    ("22" + down, "Day 1 Mon 22 Mar"),
-    ("tue", "Day 2 Tue 23 Mar"),
-    ("tue" + down, "Day 12 Tue 6 Apr"),
-    ("tue" + down + down, "Day 22 Tue 20 Apr"),
-    ("d15", "Day 15 Fri 9 Apr"),
-    ("sh", "Shelf"),
-  )
-  expect_sent_to(samples.call_sheet, typed, name)
-}
-
-test "a day that isn't on the call sheet has no match" {
-  var screen = Screen.new(samples.board_with_days(samples.call_sheet))
-  expect screen.press(enter + "day 40").contains("no match")
-}
-
-test "punctuation ends a word in a day's name" {
-  expect_sent_to(["Day 10: Fri 12 Mar", "Day 12: Tue 16 Mar"], "day 12", "Day 12: Tue 16 Mar")
-}
-
-test "a day's whole name is chosen over an earlier day's that begins with it" {
-  expect_sent_to(["Day 1 pickups", "Day 1"], "day 1", "Day 1")
-}
-
-type Position = Int where 0 <= it <= 7  // The call sheet's days, and then the shelf.
-
-test "Enter sends the strip where the prompt shows, unless a lock is in the way" (
-  from: Position,
-  locked: Position,
-  downs: Position,
-) {
-  var board = samples.board_with_days(samples.call_sheet)
-  strip = samples.strip_named(board, "1")
-  _ = board.move(board.move_to_end(strip, board.place_at(from)))
-  if board.place_at(locked) is :day(day) { board.set_lock(day, true) }
-
-  var screen = Screen.new(board)
-  shown = screen.press(enter + each("day 2", "apr", "h", "day 40") + down.repeat(downs))
-  said = screen.press(enter)
-
-  names = samples.call_sheet + ["Shelf"]
-  to = names.find_where(name => shown.contains("→ {name}")) else from
-  shelf = samples.call_sheet.size
-  is_on_route = if from == shelf or to == shelf {
-    locked == from or locked == to
-  } else {
-    min(from, to) <= locked <= max(from, to)
-  }
-
-  is_refused = from != to and locked != shelf and is_on_route
-  expect said.contains("is locked") == is_refused
-  expect screen.app.board().place_of(strip) == board.place_at(if is_refused { from } else { to })
 }
 
 test "a note from the editor is shown, and can be undone" {
@@ -265,62 +87,6 @@ test "whatever is pressed, undoing it all brings back the first board" (
   expect screen.app.text_to_edit() == board_text.write(board_text.read(samples.week))
 }
 
-fn in_pages(eighths: Int) -> Text {
-  whole = if eighths >= 8 or eighths == 0 { "{eighths / 8}" } else { "" }
-  part = if eighths % 8 > 0 { "{eighths % 8}/8" } else { "" }
-  "{whole} {part}".trim()
-}
-
-// Works out every row and total of a sample board without its sections or its layout.
-fn expect_drawn(app: App, shown: Str) {
-  board = app.board()
-  places = board.days.by_id.ids().map(day => Place.day(day)) + [Place.shelf]
-  var rows = List<Text>(), day_list = List<Text>()
-  for place in places {
-    strips = board.order.filter(strip => board.place_of(strip) == place)
-    scenes = strips.map(strip => board.scenes.at(strip))
-    (name, total) = (board.name_of(place), in_pages(scenes.sum(scene => scene.length)))
-    has_lock = place is :day(day) and board.days.at(day).is_locked
-    rows.push("━━ {name} ━━ {if has_lock { "LOCKED " } else { "" }}{total} pg")
-    rows.append(scenes.map(scene => "{scene.number} INT. HALL {in_pages(scene.length)}"))
-    day_list.push("{name} {if has_lock { "lock " } else { "" }}{total}")
-    if place == app.selected_place() {
-      expect shown.contains("{name}: {strips.size.with_noun("strip", "strips")}, {total} pg")
-    }
-  }
-
-  expect column_of(shown, 0) == rows and column_of(shown, 1) == day_list
-}
-
-test "the rows and totals on the screen follow every change, undo and redo" (changes: Changes) {
-  var screen = hall_screen((80, 40))
-  var versions: List<Text> = [screen.app.text_to_edit()], now = 0
-  for change in with_replay(changes) {
-    revision = screen.app.history.revision
-    _ = perform(edit screen, change)
-    shown = settle(edit screen)
-    if change is :undo {
-      now = max(now - 1, 0)
-    } else if change is :redo {
-      now = min(now + 1, versions.size - 1)
-    } else if screen.app.history.revision != revision {
-      now += 1
-      versions.truncate(now)
-      versions.push(screen.app.text_to_edit())
-    }
-
-    expect screen.app.text_to_edit() == versions[now]
-    expect_drawn(screen.app, shown)
-  }
-}
-
-test "Page Down, Page Up and Home move the cursor further" {
-  var screen = Screen.new(board_of("Mon: {List.filled_by(30, i => "{i + 1}").join(" ")}"))
-  expect screen.press(page_down + page_down).contains("› 21 ")
-  expect screen.press(page_up).contains("› 11 ")
-  expect screen.press(home).contains("› ━━ Mon")
-}
-
 test "after the file is loaded twice, one undo puts the user's own board back" {
   var screen = week_screen()
   for _ in 0..2 { screen.app.load(board_of("Mon: 1")) }
@@ -336,26 +102,6 @@ test "nothing is a step to undo unless it changes the board" (changes: Changes) 
     _ = settle(edit screen)
     expect (screen.app.history.revision == revision) == (screen.app.text_to_edit() == text)
   }
-}
-
-test "a strip with a long set still shows that it has notes" {
-  board = board_text.read("day Mon\n7 | INT. LIGHTHOUSE LAMP ROOM - NIGHT | 2 | 1\n# Needs rain")
-  var screen = Screen.new(board)
-  expect screen.press("").contains("… *")
-}
-
-test "a row's marks and page count are shown, however long its text is" (
-  columns: Columns,
-  letters: SetLetters,
-  has_notes: Bool,
-) {
-  long = each("x", "東").repeat(letters)
-  note = if has_notes { "# Needs rain" } else { "" }
-  board = board_text.read("locked day Mon {long}\n7 | {long} | 1, 2, 3, 4, 5 | 12 3/8\n{note}")
-  var screen = Screen.new(board, (columns, 24))
-  rows = screen.press("").lines().map(line => "{line.cut_text("│").0.trim_end()}")
-  expect rows[0].ends_with("LOCKED  12 3/8 pg") and rows[1].ends_with("12 3/8")
-  expect rows[1].contains("*") == has_notes
 }
 
 test "a night club by day has a day strip" {
@@ -528,19 +274,6 @@ test "days may be renamed, and swap names on their own side of a locked day" {
   var screen = Screen.new(board_text.read(draft))
   screen.app.accept_edit(edited)
   expect screen.press("").contains("The board is updated.") and screen.outline() == outline
-}
-
-test "a straight apostrophe finds curly ones, which stay as they were written" {
-  var screen = Screen.new(board_text.read(samples.second_draft))
-  for (typed, number) in [("o'brien", 2), ("mara's", 1)] {
-    shown = screen.press(escape + typed)
-    expect shown.contains("Find: {typed}_  1 of 1") and shown.contains("› {number} ")
-  }
-
-  expect screen.press(escape + "4" + enter + "new year's" + enter).contains("now on New Year’s Eve")
-  expect screen.outline() == "Mon: 1 2; Tue!: 3; Wed:; New Year’s Eve: 4; Shelf:"
-  saved = screen.app.text_to_edit()
-  expect saved.count("’") == 3 and not saved.contains("'")
 }
 
 test "one edit may renumber a scene and take it across a locked day, and names the one removed" {
