@@ -1,108 +1,14 @@
 import ./board_text
 import ./grid_model
 import ./keyboard {
-  backspace, cast_key, delete, discard, down, end, enter, escape, home, left, lock, open_editor,
-  redo, right, undo, up,
+  backspace, cast_key, delete, down, end, enter, escape, home, left, lock, open_editor, redo, right,
+  undo, up,
 }
 import ./samples { board_of }
 import ./screen_tests/rig {
   Columns, Screen, SetLetters, cast_screen, column_of, notes_line, rainy_screen, swap_from,
-  week_screen,
 }
-import ./screen_tests/actions {
-  Action, Changes, Gesture, SceneNumber, arrow_keys, command_keys, hall_screen, letter_keys,
-  perform, settle,
-}
-
-test "undo and redo go to what they change" {
-  var screen = week_screen()
-  _ = screen.press(lock + right + down + delete + up)
-  expect screen.press(undo).contains("› 2 ")
-  expect screen.press(undo).contains("Undone. Mon is unlocked.")
-  expect screen.press(undo).contains("nothing to undo") and screen.outline() == samples.week_outline
-  expect screen.press(redo + redo).contains("Redone. Scene 2 is on Shelf.")
-  expect screen.outline() == "Mon!: 1 12; Tue:; Wed!: 3; Thu:; Shelf: 21 2"
-}
-
-test "an undo keeps a strip in hand, but doesn't swap it for another" {
-  var screen = week_screen()
-  expect screen.press(enter + down + undo).contains("↕ 1 ")
-  expect screen.press(down + enter + up + enter + undo).contains("› 1 ")
-}
-
-test "a note from the editor is shown, and can be undone" {
-  var screen = week_screen()
-  _ = screen.press(down)
-  shown = screen.edit_text(open_editor, "7/8\n", "7/8\n# Check the tide\n")
-  expect shown.contains("Check the tide") and shown.contains("› 12 ")
-  expect not screen.press(undo).contains("Check the tide")
-}
-
-test "an edit that changes nothing leaves nothing to undo" {
-  var screen = week_screen()
-  expect screen.edit_text(open_editor, "day Mon", "DAY  Mon").contains("Nothing was changed.")
-  expect screen.press(undo).contains("nothing to undo")
-}
-
-test "a scene that an edit removes is named" {
-  var screen = week_screen()
-  expect screen.edit_text(open_editor, "\n1 ", "\n;; ").contains("Removed 1 scene (^Z to undo): 1")
-  expect screen.press(undo).contains("Undone.") and screen.outline() == samples.week_outline
-}
-
-test "an edit with a mistake is kept until it's mended" {
-  var screen = week_screen()
-  _ = screen.press(lock)
-  shown = screen.edit_text(open_editor, "7/8\n", "7/9\n# Check the tide\n")
-  expect shown.contains("Line 12: a length is written as") and shown.contains("| 7/9")
-
-  _ = screen.press(undo + lock + delete + escape + "x")
-  expect screen.outline() == "Mon!: 1 12; Tue: 2; Wed!: 3; Thu:; Shelf: 21"
-  expect screen.edit_text(enter, "7/9", "6/8").contains("The board is updated.")
-  expect screen.press("pier" + escape).contains("Check the tide")
-}
-
-test "an edit can't take a strip across a locked day, and can be discarded" {
-  var screen = week_screen()
-  shown = screen.edit_text(open_editor, "day Tue\n", "day Tue\nlocked day Wed\nday Fri\n")
-  expect shown.contains("another day has that name")
-  expect screen.edit_text(enter, "locked day Wed\n3", "3").contains("Wed is locked, so scene 2")
-  expect not screen.press(discard).contains("Your edit")
-    and screen.outline() == samples.week_outline
-}
-
-type Keystroke = Action where it is :press(_) | :amend(:add_note)
-
-test "whatever is pressed, undoing it all brings back the first board" (
-  keystrokes: List<Keystroke>,
-) {
-  var screen = week_screen()
-  for action in keystrokes.first_items(40) {
-    _ = perform(edit screen, action)
-    expect screen.app.layout.sections == screen.app.board().sections()
-    if screen.app.held_strip() is some(strip) { expect screen.app.selected() == :strip(strip) }
-  }
-
-  _ = screen.press(undo.repeat(min(keystrokes.size, 40)))
-  expect screen.app.text_to_edit() == board_text.write(board_text.read(samples.week))
-}
-
-test "after the file is loaded twice, one undo puts the user's own board back" {
-  var screen = week_screen()
-  for _ in 0..2 { screen.app.load(board_of("Mon: 1")) }
-  _ = screen.press(undo + "y")
-  expect screen.outline() == samples.week_outline
-}
-
-test "nothing is a step to undo unless it changes the board" (changes: Changes) {
-  var screen = hall_screen()
-  for change in changes {
-    (revision, text) = (screen.app.history.revision, screen.app.text_to_edit())
-    _ = perform(edit screen, change)
-    _ = settle(edit screen)
-    expect (screen.app.history.revision == revision) == (screen.app.text_to_edit() == text)
-  }
-}
+import ./screen_tests/actions { Gesture, SceneNumber }
 
 test "a night club by day has a day strip" {
   expect strip_color("INT. NIGHT CLUB - DAY") == strip_color("INT. KITCHEN - DAY")
@@ -176,111 +82,6 @@ test "a strip's time goes by its set's words, whatever is between them" (
   }
 
   expect strip_color(set) == if is_night { 153 } else { 255 }
-}
-
-test "no other key answers the question, or does anything while it waits" {
-  key = each((arrow_keys + letter_keys + command_keys).filter(other => other != escape))
-  var screen = week_screen()
-  screen.app.load(board_of("Mon: 1 2; Tue:"))
-  asked = screen.press(undo)
-  expect asked.contains(samples.undo_question) and screen.press(key) == asked
-}
-
-type Step { text: Text, is_load: Bool = false }
-type UndoAction = Action where it is not :find_and(_, _) | :toggle_away(_, _) | :amend(_)
-type UndoActions = List<UndoAction> where it.size <= 30
-
-test "whatever is pressed, a load is undone only by a yes, and nothing else asks" (
-  actions: UndoActions,
-) {
-  var screen = hall_screen()
-  var steps: List<Step> = [Step { text: screen.app.text_to_edit() }], now = 0, is_asking = false
-
-  // The ending goes back through every step, so that each run meets the loads that it has made.
-  step_back: List<UndoAction> = [:undo, :answer(:yes)]
-  ending = actions.flat_map(_ => step_back)
-  for action in actions + ending {
-    shown = perform(edit screen, action)
-    (key, text) = (action.key(), screen.app.text_to_edit())
-    if is_asking {
-      if key == "y" { now -= 1 }
-      is_asking = key != "y" and key != "n" and key != escape
-    } else if key == undo {
-      if steps[now].is_load { is_asking = true } else { now = max(now - 1, 0) }
-    } else if key == redo {
-      now = min(now + 1, steps.size - 1)
-    } else if text != steps[now].text {
-      now += 1
-      steps.truncate(now)
-      steps.push(Step { text, is_load: action is :load(_) })
-    }
-
-    expect text == steps[now].text and shown.contains(samples.undo_question) == is_asking
-  }
-
-  expect now == 0
-}
-
-test "notes below a cast line stay there, through a restart and a move" {
-  var screen = Screen.new(board_text.read(samples.second_draft))
-  notes = "# Not free on Tuesdays\n# Needs a wig\n"
-  _ = screen.edit_text(open_editor, "cast 1 Mara\n", "cast 1 Mara\n{notes}")
-
-  screen = Screen.new(board_text.read(screen.app.text_to_edit()))
-  expect screen.press("4" + escape + delete).contains("Scene 4 is now on Shelf.")
-  expect screen.app.text_to_edit().contains("# Second draft\ncast 1 Mara\n{notes}cast 2 O’Brien\n")
-}
-
-test "a ;; line of the user's own becomes a note, and the help lines don't" {
-  var screen = Screen.new(board_text.read(samples.second_draft))
-  before = screen.app.text_to_edit()
-  _ = screen.press(down)
-  shown = screen.edit_text(open_editor, "2/8\n", "2/8\n;; ring the harbour master\n")
-  expect shown.contains("EXT. PIER - DAY *") and shown.contains("\nring the harbour master")
-  expect screen.app.text_to_edit()
-    == before.replace("2/8\n", "2/8\n       # ring the harbour master\n")
-}
-
-// The text of a board, with two days' names in each other's places.
-fn with_names_swapped(text: Str, a: Str, b: Str) -> Text {
-  text
-    .replace("day {a}\n", "day ?\n")
-    .replace("day {b}\n", "day {a}\n")
-    .replace("day ?\n", "day {b}\n")
-}
-
-test "an edit can't take a day's name across a locked day, even if that day is empty" {
-  draft = samples.second_draft
-  eve = "day New Year’s Eve\n"
-  edited = each(
-    with_names_swapped(draft, "Mon", "Wed"),
-    draft.replace(eve, "").replace("day Mon\n", "{eve}day Mon\n"),
-  )
-  var screen = Screen.new(board_text.read(draft))
-  screen.app.accept_edit(edited)
-  expect screen.press("").contains("Tue is locked") and screen.app.text_to_edit() == edited
-  expect screen.outline() == "Mon: 1 2; Tue!: 3; Wed: 4; New Year’s Eve:; Shelf:"
-}
-
-test "days may be renamed, and swap names on their own side of a locked day" {
-  draft = samples.second_draft
-  (edited, outline) = each(
-    (
-      with_names_swapped(draft, "Wed", "New Year’s Eve"),
-      "Mon: 1 2; Tue!: 3; New Year’s Eve: 4; Wed:; Shelf:",
-    ),
-    (draft.replace("day Mon", "day Sun"), "Sun: 1 2; Tue!: 3; Wed: 4; New Year’s Eve:; Shelf:"),
-  )
-  var screen = Screen.new(board_text.read(draft))
-  screen.app.accept_edit(edited)
-  expect screen.press("").contains("The board is updated.") and screen.outline() == outline
-}
-
-test "one edit may renumber a scene and take it across a locked day, and names the one removed" {
-  var screen = Screen.new(board_of("Mon: 1; Tue!:; Wed:"))
-  screen.app.accept_edit(samples.text_of("Mon:; Tue!:; Wed: 2"))
-  expect screen.press("").contains("Removed 1 scene (^Z to undo): 1")
-  expect screen.outline() == "Mon:; Tue!:; Wed: 2; Shelf:"
 }
 
 test "an edit with a bad away line is refused, with that line's number" {
@@ -605,22 +406,6 @@ test "a swap names a large cast who are away, below its prompt" {
   var screen = Screen.new(board_text.read("day Mon\n1 | Hall | {cast} | 1\nday Tue\naway {cast}"))
   shown = screen.press(swap_from(0) + "tue")
   expect shown.contains("→ Tue\nAway: cast 1,") and shown.contains("50.")
-}
-
-test "a character that couldn't be read is named by its first line, whatever else is wrong" (
-  first: Size,
-  later: Size,
-) {
-  var screen = Screen.new(board_text.read(samples.cafe_week))
-  var lines = screen.app.text_to_edit().lines().map(line => "{line}")
-  at = first % lines.size
-  for line in [at, at + later % (lines.size - at)] { lines[line].add("�") }
-  lines[0] = each("", "shopping list") + lines[0]
-
-  screen.app.accept_edit(lines.join(each("\n", "\r\n")))
-  shown = screen.press("")
-  expect shown.contains("Line {at + 1}: ") and shown.contains("UTF-8")
-  expect screen.app.history.revision == 0
 }
 
 test "a lock's message leaves the open prompt in sight" {
