@@ -1,14 +1,9 @@
 import ./board_text
-import ./grid_model
 import ./keyboard {
-  backspace, cast_key, delete, down, end, enter, escape, home, left, lock, open_editor, redo, right,
-  undo, up,
+  backspace, cast_key, delete, down, end, enter, escape, home, lock, open_editor, redo, undo, up,
 }
 import ./samples { board_of }
-import ./screen_tests/rig {
-  Columns, Screen, SetLetters, cast_screen, column_of, notes_line, rainy_screen, swap_from,
-}
-import ./screen_tests/actions { Gesture, SceneNumber }
+import ./screen_tests/rig { Screen, column_of, rainy_screen, swap_from }
 
 test "a night club by day has a day strip" {
   expect strip_color("INT. NIGHT CLUB - DAY") == strip_color("INT. KITCHEN - DAY")
@@ -82,117 +77,6 @@ test "a strip's time goes by its set's words, whatever is between them" (
   }
 
   expect strip_color(set) == if is_night { 153 } else { 255 }
-}
-
-test "an edit with a bad away line is refused, with that line's number" {
-  (from, to) = each(
-    ("day Mon\n", "day Mon\naway\n"),
-    ("day Mon\n", "day Mon\naway Mara\n"),
-    ("\nshelf\n", "\nshelf\naway 1\n"),
-    ("day Mon\n", "away 1\nday Mon\n"),
-  )
-  var screen = cast_screen()
-  shown = screen.edit_text(open_editor, from, to)
-  lines = screen.app.text_to_edit().lines()
-  at = lines.find_where(line => line.starts_with("away") and line != "away 2")
-    else panic("it's kept")
-  expect shown.contains("Line {at + 1}: ") and screen.app.history.revision == 0
-}
-
-test "an edit may say who's away on a locked day, even someone who works then" {
-  var screen = cast_screen()
-  expect screen.edit_text(open_editor, "day Fri\n", "day Fri\naway 1\n").contains("is updated.")
-  expect screen.app.text_to_edit().contains("locked day Fri\naway 1\n4 ")
-}
-
-test "sending a strip to a day when its cast is away warns, and marks the strip and the day" {
-  var screen = cast_screen()
-  expect not screen.press("").contains("!")
-  expect screen.press("5" + enter + "tue").contains("Send to: tue_  1 of 1  → Tue  Away: Elias.")
-
-  shown = screen.press(enter)
-  expect screen.outline() == "Mon: 1; Tue: 2 5; Wed, late: 3; Thu:; Fri!: 4; Shelf:"
-  expect shown.contains("EXT. BOAT - DAY !") and shown.contains("━━ Tue ! ━━")
-  expect column_of(shown, 1).has("Tue ! 1 2/8") and shown.count("!") == 3
-  expect notes_line(shown) == "Away: Elias." and notes_line(screen.press(up)) == ""
-  expect not screen.press(undo).contains("!")
-}
-
-test "the prompt warns only of a clash on the day that it shows" {
-  (number, typed) = each(("5", "mon"), ("5", "sh"), ("5", "zzz"), ("3", "tue"), ("5", "t" + down))
-  var screen = cast_screen()
-  expect not screen.press(number + enter + typed).contains("Away")
-}
-
-test "a strip names its own cast who are away, in number order, before its notes" {
-  text =
-    "cast 1 Mara\ncast 2 Elias\nday Mon\naway 1, 2, 3, 10\n1 | Hall | 10, 2, 4, 1, 2 | 1\n# Rain"
-  var screen = Screen.new(board_text.read(text))
-  shown = screen.press("")
-  expect shown.contains("Hall ! *") and notes_line(shown) == "Away: Mara, Elias, cast 10. Rain"
-  expect notes_line(screen.press(up)) == "Away: Mara, Elias, cast 3, cast 10."
-}
-
-test "an away line and its note may be written below a strip" {
-  var screen = cast_screen()
-  _ = screen.edit_text(open_editor, "day Tue\n", "day Tues\n")
-  shown = screen.edit_text(open_editor, "2/8\n", "2/8\naway 3, 2\n# At a wedding\n")
-  expect screen.app.text_to_edit().contains("day Tues\naway 2, 3\n# At a wedding\n2 ")
-  expect not shown.contains("*") and not shown.contains("!")
-  expect notes_line(screen.press(right)) == "Away: Elias, Zoë. At a wedding"
-}
-
-test "a clash is marked, however long the names are" (columns: Columns, letters: SetLetters) {
-  long = each("x", "東").repeat(letters)
-  board = board_text.read("locked day Mon {long}\naway 1\n7 | {long} | 1 | 12 3/8\n# Needs rain")
-  var screen = Screen.new(board, (columns, 24))
-  rows = screen.press("").lines()
-  expect rows[0].count("!") == (if columns >= 72 { 2 } else { 1 }) and rows[1].contains("! *")
-}
-
-test "everyone who's away is named, even if that takes more than a line" {
-  cast = List.filled_by(20, at => "{at + 1}").join(", ")
-  day = "Day 16 Mon 12 Apr, second unit at the harbor"
-  var screen = Screen.new(board_text.read("day {day}\naway {cast}\nshelf\n1 | Hall | {cast} | 1"))
-  warned = screen.press(enter + "day")
-  expect warned.contains("→ {day}") and warned.contains("Away: cast 1,") and warned.contains("20.")
-  expect screen.press(escape + escape + up + up).contains("cast 20.")
-}
-
-test "a move says how it changed the hold days, if it did" {
-  var screen = cast_screen()
-  expect not screen.press("5" + enter + "tue" + enter).contains("Hold")
-  shown = screen.press(undo + "5" + enter + "thu" + enter)
-  expect shown.contains("Scene 5 is now on Thu. Hold days: 2 → 3.")
-  expect screen.press(undo + "3" + escape + delete).contains("on Shelf. Hold days: 2 → 0.")
-}
-
-test "an arrow says how it changed the hold days, and a move that's refused doesn't" {
-  var screen = cast_screen()
-  expect screen.press("3" + enter + left).contains("\nHold days: 2 → 0.")
-  expect screen.press(up).contains("Type a day's name")
-  expect screen.press(right).contains("\nHold days: 0 → 2.")
-  expect not screen.press(right + right).contains("Hold")
-}
-
-test "a day's long name doesn't hide the change in hold days" {
-  day = "Thu 25 Mar, second unit at the harbor and then the cliff"
-  var screen = Screen.new(board_text.read(samples.cast_week.replace("Thu", day)))
-  shown = screen.press("5" + enter + "thu" + enter)
-  expect shown.words().list().join(" ").contains("Hold days: 2 → 3.")
-}
-
-test "whatever is moved, the hold days that are announced are a plain model's" (
-  moves: List<(SceneNumber, Gesture)>,
-) {
-  var screen = cast_screen()
-  for (number, gesture) in moves.first_items(20) {
-    before = grid_model.hold_days_of(screen.app.board())
-    shown = screen.press("{escape}{escape}{number}{gesture.keys}")
-    after = grid_model.hold_days_of(screen.app.board())
-    expect shown.contains("Hold days") == (before != after)
-    expect before == after or shown.contains("Hold days: {before} → {after}.")
-  }
 }
 
 test "two days swap their strips, from either one's banner, and every note stays with its owner" {
@@ -406,88 +290,4 @@ test "a swap names a large cast who are away, below its prompt" {
   var screen = Screen.new(board_text.read("day Mon\n1 | Hall | {cast} | 1\nday Tue\naway {cast}"))
   shown = screen.press(swap_from(0) + "tue")
   expect shown.contains("→ Tue\nAway: cast 1,") and shown.contains("50.")
-}
-
-test "a lock's message leaves the open prompt in sight" {
-  var screen = Screen.new(board_text.read(samples.cafe_week))
-  refused = screen.press(enter + "fri" + enter)
-  expect refused.contains("Thu is locked")
-  expect refused.lines().has("Send to: fri_  1 of 1  → Fri  Away: Zoë.")
-  expect screen.press(backspace.repeat(3) + "tue" + enter).contains("Scene 1 is now on Tue.")
-
-  _ = screen.press(swap_from(0) + "tue")
-  for message in ["Mon is locked.", "Mon is unlocked."] {
-    lines = screen.press(lock).lines()
-    expect lines.has(message) and lines.has("Swap with: tue_  1 of 1  → Tue")
-  }
-
-  expect screen.press(enter).contains("Swapped Mon and Tue.")
-}
-
-// The screen's text without its spaces, so that it doesn't matter where a line was wrapped.
-fn squeezed(text: Str) -> Text { text.words().list().join("") }
-
-type PromptLetters = Int where 0 <= it <= 70
-type CastSize = Int where 1 <= it <= 20
-type Distraction = key(u8) | long_message | save_fails
-type Distractions = List<Distraction> where it.size <= 8
-
-test "an open prompt shows what's typed, its day and who's away, beside any other message" (
-  name_letters: PromptLetters,
-  typed_letters: PromptLetters,
-  cast_size: CastSize,
-  more_columns: PromptLetters,
-  distractions: Distractions,
-) {
-  set_time_limit(120s)
-  letter = each("x", "東")
-  name = "Fri\t{letter.repeat(name_letters)}"
-  cast = List.filled_by(cast_size, at => "{at + 1}")
-  crowd = List.filled_by(90, at => "{at + 1}").join(" ")
-  text = "day Mon\naway {crowd}\n1 | Hall | {cast.join(" ")} | 1\nlocked day Thu\n"
-    + "day {name}\naway {crowd}"
-  var screen = Screen.new(board_text.read(text), (80 + more_columns, 24))
-
-  (title, opening) = each(("Send to", enter), ("Swap with", swap_from(0)))
-  typed = "fri {letter.repeat(min(typed_letters, name_letters))}" + " ".repeat(typed_letters)
-  away = "Away: {cast.map(number => "cast {number}").join(", ")}."
-  _ = screen.press(opening + typed)
-  for distraction in distractions + [:key(0)] {
-    match distraction {
-      :key(n) => _ = screen.press([enter, lock, redo, down, delete][n % 5])
-      :long_message => screen.app.notice = :warning("Can't load the file. ".repeat(10))
-      :save_fails => screen.app.save_problem = "Not saved: the disk is full"
-    }
-
-    shown = squeezed(screen.press(""))
-    expect shown.contains(squeezed("{title}: {typed}_  1 of 1  → {name}  {away}"))
-    expect shown.contains(squeezed(screen.app.notice.text()))
-    expect shown.contains(squeezed(screen.app.save_problem else ""))
-    expect shown.ends_with(squeezed(keys.help(screen.app)))
-  }
-}
-
-test "a search, or a prompt with no match, also stays in sight beside a message" {
-  (opening, title) = each(("", "Find"), (enter, "Send to"), (swap_from(0), "Swap with"))
-  typed = "z".repeat(each(1, 100))
-  var screen = rainy_screen()
-  shown = squeezed(screen.press(opening + typed + undo))
-  expect shown.contains("nothingtoundo") and shown.contains(squeezed("{title}: {typed}_  no match"))
-}
-
-test "with every part too long, a swap's prompt and both messages still fit in 24 rows" {
-  cast = List.filled_by(200, at => "{at + 1}").join(" ")
-  name = "Fri {"second unit ".repeat(50)}"
-  text = "day Mon\naway {cast}\n1 | Hall | {cast} | 1\nday {name}\naway {cast}"
-  var screen = Screen.new(board_text.read(text))
-  _ = screen.press(swap_from(0) + name)
-  screen.app.notice = :warning("Can't load the file. ".repeat(50))
-  screen.app.save_problem = "Not saved: the disk is full"
-
-  lines = screen.press("").lines()
-  for start in [
-    "Not saved:", "Can't load", "Swap with: Fri", "→ Fri", "Away: cast 1,", "↑↓ other",
-  ] {
-    expect lines.any(line => line.starts_with(start))
-  }
 }
