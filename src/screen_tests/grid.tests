@@ -1,12 +1,14 @@
-import ./board_text
-import ./grid_model
-import ./keyboard {
+// The Day Out of Days on the screen.
+import ../board { Board }
+import ../board_text
+import ../grid_model
+import ../keyboard {
   cast_key, delete, discard, down, enter, escape, left, lock, open_editor, pasted, redo, right, tab,
   undo, up,
 }
-import ./samples { board_of }
-import ./screen_tests/rig { Screen, SetLetters, cast_screen, column_of, notes_line }
-import ./screen_tests/actions { Changes, perform, settle }
+import ../samples { board_of }
+import ./actions { Changes, perform, settle }
+import ./rig { Screen, SetLetters, cast_screen, column_of, notes_line }
 
 fn is_grid(shown: Str) -> Bool { shown.contains("Work  Hold Shelf") }
 
