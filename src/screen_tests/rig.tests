@@ -1,5 +1,5 @@
 // The tests in this folder type at the real keys and read the real view, with no terminal, file or
-// editor. A test belongs here unless it needs one of those.
+// editor. A test belongs here unless it needs one of those, and then it belongs in main_tests.
 import extra/term_ui as ui
 import ../app { App }
 import ../board { Board }

@@ -1,10 +1,12 @@
-// These tests run the real main with --cast, and with no terminal.
+// --cast, which needs no terminal.
 import server/scenarios { CommandResult, read_file, run_command, write_file }
-import ./main
-import ./samples
+import ../samples
+import ./rig { run_scene }
 
-test "--cast prints the grid as CSV, and leaves the file as it was" with scenarios {
-  scenarios.run(main.main, autostart: false, () => {
+with scenarios
+
+test "--cast prints the grid as CSV, and leaves the file as it was" {
+  run_scene(() => {
     write_file("week.board", samples.cast_week)
     expect run_command("--cast week.board") == CommandResult {
       stdout: """
@@ -21,8 +23,7 @@ test "--cast prints the grid as CSV, and leaves the file as it was" with scenari
   })
 }
 
-test "--cast quotes only a field with a comma or a quote, and needs no days or cast"
-    with scenarios {
+test "--cast quotes only a field with a comma or a quote, and needs no days or cast" {
   (text, stdout) = each(
     ("", "No,Name,Work,Hold,Shelf\n"),
     ("cast 1 Mara", "No,Name,Work,Hold,Shelf\n1,Mara,0,0,0\n"),
@@ -32,15 +33,15 @@ test "--cast quotes only a field with a comma or a quote, and needs no days or c
         + "2,\"Lee, Jr.\",,0,0,0\n",
     ),
   )
-  scenarios.run(main.main, autostart: false, () => {
+  run_scene(() => {
     write_file("week.board", text)
     expect run_command("--cast week.board") == CommandResult { stdout }
   })
 }
 
-test "--cast says only that a board is missing or bad" with scenarios {
+test "--cast says only that a board is missing or bad" {
   (name, reason) = each(("none.board", "no such file"), ("bad.board", "line 2: those who are away"))
-  scenarios.run(main.main, autostart: false, () => {
+  run_scene(() => {
     write_file("bad.board", "day Mon\naway Mara")
     ended = run_command("--cast {name}")
     expect ended.exit_code == 1 and ended.stdout == "" and ended.stderr.contains(reason)
