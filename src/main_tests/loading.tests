@@ -161,7 +161,9 @@ test "whatever is loaded, each note ends up in the file, or in a copy that's nam
       match happening {
         :my_note => _ = press(program, "")
         :my_reload | :my_note_and_reload => {
-          expect press(program, reload).contains(was_copied) == (copies().size > copy_count)
+          shown = press(program, reload)
+          expect not shown.contains("The board is updated.")
+          expect shown.contains(was_copied) == (copies().size > copy_count)
         }
         :their_note => {
           theirs.push(note)

@@ -53,13 +53,14 @@ pub fn press(program: HostProcess, keys: Str) -> Text {
   pane.frame(0).text()
 }
 
-// Returns just after the editor has closed, before any save.
+// Returns once the board takes keys again, which is 100 ms after the editor has closed, and before
+// any save.
 pub fn edit_text(program: HostProcess, change: fn(Str) -> List<u8>) {
   program.type_text(open_editor)
   _ = tasks.sleep(500ms)
   [draft] = files_named("draft.board") else panic("the editor isn't open")
   write_file(draft, change(text_in(draft)))
-  _ = tasks.sleep(550ms)
+  _ = tasks.sleep(650ms)
 }
 
 pub fn quit_from(program: HostProcess) -> Int? {
