@@ -1,10 +1,19 @@
 // The user's editor, and the bytes that it saves.
 import server/scenarios
-import ../keyboard { discard, enter, undo, up }
+import ../keyboard { discard, enter, open_editor, undo, up }
 import ../samples
-import ./rig { add_note, edit_text, file_outline, file_text, press, quit_from, run_scene, start_on }
+import ./rig {
+  add_note, edit_text, file_outline, file_text, press, quit_from, run_scene, small_board, start_on,
+}
 
 with scenarios
+
+test "it says so if there's no editor" {
+  run_scene(visual: "", () => {
+    program = start_on(small_board)
+    expect press(program, open_editor).contains("Set VISUAL or EDITOR") and quit_from(program) == 0
+  })
+}
 
 fn in_latin_1(text: Str) -> List<u8> { text.char_list().map(char => u8(Int(char))) }
 

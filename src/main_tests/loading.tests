@@ -1,12 +1,14 @@
 // Ctrl-R, when someone else has changed the file, and undoing that.
-import server/scenarios { HostProcess, main_host, write_file }
+import server/scenarios { HostProcess, main_host, remove_file, write_file }
+import ../board_text
 import ../keyboard {
   cast_key, delete, enter, escape, interrupt, lock, open_editor, quit, redo, reload, undo,
 }
 import ../samples
 import ./rig {
-  add_note, copies, edit_text, file_outline, file_text, my_board, output_of, press, quit_from,
-  run_scene, someone_adds_note, start_on, temp_folder, text_in, with_note,
+  add_note, after_move, copies, edit_text, file_outline, file_text, move_first_strip, my_board,
+  output_of, press, quit_from, run_scene, small_board, someone_adds_note, start_on, temp_folder,
+  text_in, with_note,
 }
 
 with scenarios
@@ -20,6 +22,40 @@ fn shelve(program: HostProcess, number: Str) {
 
 fn someone_adds_scene_9() {
   write_file("week.board", file_text() + "9 | EXT. BOAT - DAY | 1 | 1\n")
+}
+
+test "someone else's save is kept, and can be loaded and then undone" {
+  theirs = "Mon: 3; Tue: 2 1; Shelf:"
+  (last_keys, exit_code, expected) =
+    each(("", 1, theirs), (reload, 0, theirs), (reload + undo + "y", 0, after_move))
+  run_scene(() => {
+    program = start_on(small_board)
+    write_file("week.board", samples.text_of(theirs))
+    expect press(program, move_first_strip).contains("Not saved: someone else has changed the file")
+
+    program.type_text(last_keys + quit)
+    expect program.wait_for_exit(1s) == exit_code and file_outline() == expected
+  })
+}
+
+test "Ctrl-R keeps the board if the file is no longer one, and leaves that file alone" {
+  run_scene(() => {
+    program = start_on(small_board)
+    write_file("week.board", "shopping list")
+    _ = press(program, move_first_strip)
+    expect press(program, reload).contains("Can't load the file: line 1")
+    expect quit_from(program) == 1 and file_text() == "shopping list"
+    expect output_of(program).contains(board_text.write(samples.board_of(after_move)))
+  })
+}
+
+test "Ctrl-R keeps the board if the file has gone" {
+  run_scene(() => {
+    program = start_on(small_board)
+    remove_file("week.board")
+    shown = press(program, reload)
+    expect shown.contains("Mon: 2 strips") and shown.contains("Can't load the file")
+  })
 }
 
 test "Ctrl-Z that's pressed too often stops at a load, and n leaves redo as it was" {

@@ -5,7 +5,7 @@ import tasks
 import extra/tui
 import server/scenarios { HostProcess, main_host, read_file, start_command, write_file }
 import ../board_text
-import ../keyboard { open_editor, quit }
+import ../keyboard { enter, open_editor, quit, right }
 import ../main
 import ../samples
 
@@ -99,4 +99,13 @@ pub fn add_note(program: HostProcess, note: Str) -> Text {
 // The text of `samples.cafe_week` after `add_note(program, "Mine")`.
 pub fn my_board() -> Text {
   with_note(board_text.write(board_text.read(samples.cafe_week)), "Mine")
+}
+
+// For tests that only need some board and some change to it.
+pub const small_board: Text = samples.text_of("Mon: 1 2; Tue: 3")
+pub const move_first_strip = enter + right
+pub const after_move = "Mon: 2; Tue: 3 1; Shelf:"
+
+pub fn is_on_disk(text: Str) -> Bool {
+  main_host().edit_disk(disk => disk.files.any((_, contents) => contents.contains(text)))
 }

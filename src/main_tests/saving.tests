@@ -1,10 +1,34 @@
 // Each change reaches the board's file.
-import server/scenarios
-import ../keyboard { cast_key, enter, interrupt, quit, redo, right, undo, up }
+import tasks
+import server/scenarios { main_host }
+import ../keyboard { cast_key, delete, enter, interrupt, lock, quit, redo, right, undo, up }
 import ../samples
-import ./rig { file_text, press, run_scene, start_on }
+import ./rig {
+  after_move, file_outline, file_text, move_first_strip, press, quit_from, run_scene, small_board,
+  start_on,
+}
 
 with scenarios
+
+test "every kind of change is saved, with its undo and its redo" {
+  (keys, expected) = each(
+    (lock, "Mon!: 1 2; Tue: 3; Shelf:"),
+    (delete, "Mon: 2; Tue: 3; Shelf: 1"),
+    (enter + "tue" + enter, after_move),
+    (up + enter + "tue" + enter, "Mon: 3; Tue: 1 2; Shelf:"),
+  )
+  run_scene(() => {
+    program = start_on(small_board)
+    for (typed, outline) in [
+      (keys, expected),
+      (undo, "Mon: 1 2; Tue: 3; Shelf:"),
+      (redo, expected),
+    ] {
+      _ = press(program, typed)
+      expect file_outline() == outline
+    }
+  })
+}
 
 test "an away day from the grid is saved, and so is its undo" {
   (last_key, exit_code) = each((quit, 0), (interrupt, 130))
@@ -31,5 +55,17 @@ test "a swap is saved with each note below its owner, and --cast follows it" {
     _ = press(program, undo + right.repeat(3) + enter + "tue" + enter + quit)
     expect scenarios.run_command("--cast week.board").stdout.lines()[1..]
       == ["1,Mara,SW,,WF,,,2,0,1", "2,Elias,SW,,X,WF,,2,0,0"]
+  })
+}
+
+test "a save that failed is tried again without another key" {
+  run_scene(() => {
+    program = start_on(small_board)
+    room = main_host().edit_disk(disk => replace(edit disk.free_bytes, 0))
+    expect press(program, move_first_strip).contains("Not saved")
+
+    main_host().edit_disk(disk => disk.free_bytes = room)
+    _ = tasks.sleep(3s)
+    expect file_outline() == after_move and quit_from(program) == 0
   })
 }
