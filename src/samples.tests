@@ -176,6 +176,21 @@ pub const week = """
 
 pub const week_outline = "Mon: 1 12; Tue: 2; Wed!: 3; Thu:; Shelf: 21"
 
+// Two scenes are in the kitchen, and two days begin with T.
+pub const kitchen_week = """
+  cast 1 Mara
+  cast 2 Elias
+  day Mon
+  1 | INT. KITCHEN - DAY | 1 | 1
+  2 | EXT. PIER - DAY | 2 | 2/8
+  day Tue
+  3 | INT. KITCHEN - NIGHT | 1 | 3/8
+  day Thu
+  shelf
+  4 | EXT. BOAT - DAY | 2 | 1
+
+  """
+
 // Days that are named as on a call sheet.
 pub const call_sheet: List<Text> = [
   "Day 1 Mon 22 Mar",

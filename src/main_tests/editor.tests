@@ -3,7 +3,8 @@ import server/scenarios
 import ../keyboard { discard, enter, open_editor, undo, up }
 import ../samples
 import ./rig {
-  add_note, edit_text, file_outline, file_text, press, quit_from, run_scene, small_board, start_on,
+  add_note, edit_text, file_outline, file_text, press, quit_from, run_scene, save_in_editor,
+  small_board, start_on, temp_files, temp_folder, text_in,
 }
 
 with scenarios
@@ -12,6 +13,30 @@ test "it says so if there's no editor" {
   run_scene(visual: "", () => {
     program = start_on(small_board)
     expect press(program, open_editor).contains("Set VISUAL or EDITOR") and quit_from(program) == 0
+  })
+}
+
+fn failing_editor(_program: Str) -> u8 { 1 }
+
+test "an editor that fails without changing its text leaves nothing behind" {
+  run_scene(editor: failing_editor, () => {
+    program = start_on(samples.kitchen_week)
+    expect press(program, open_editor).contains("The editor failed, so nothing was changed.")
+    expect press(program, undo).contains("There's nothing to undo.")
+    expect quit_from(program) == 0 and program.stderr() == "" and temp_files().is_empty()
+  })
+}
+
+test "an edit that a closed terminal cuts off is left in its draft" {
+  run_scene(() => {
+    program = start_on(samples.kitchen_week)
+    save_in_editor(program, text => "{text}# Check the tide\n".into_bytes())
+    program.signal(:hup)
+    expect program.wait_for_exit(10s) is not none and file_text() == samples.kitchen_week
+
+    drafts = temp_files()
+    expect drafts.size == 1 and text_in(drafts[0]).contains("# Check the tide")
+    expect drafts[0].starts_with("{temp_folder}/tmp-") and drafts[0].ends_with("-draft.board")
   })
 }
 

@@ -2,12 +2,12 @@
 import unix
 import server/scenarios { main_host, write_file }
 import ../board_text
-import ../keyboard { interrupt, quit }
+import ../keyboard { delete, interrupt, lock, quit, reload }
 import ../main
 import ../samples
 import ./rig {
-  after_move, edit_text, file_outline, is_on_disk, move_first_strip, output_of, press, quit_from,
-  run_scene, small_board, start_on, temp_folder,
+  after_move, copies, edit_text, file_outline, is_on_disk, move_first_strip, output_of, press,
+  quit_from, run_scene, small_board, someone_adds_note, start_on, temp_folder, text_in,
 }
 
 with scenarios
@@ -37,6 +37,42 @@ test "an edit that's still waiting to be mended is printed at the end" {
     expect quit_from(program) == 1 and output_of(program).contains("an hour of notes\n")
     expect program.stderr().contains("A copy is in {temp_folder}/stripboard-")
     expect not program.stderr().contains("an hour of notes")
+  })
+}
+
+fn copy_with(text: Str) -> Text {
+  copies().first_where(name => text_in(name).contains(text)) else panic("no copy has it")
+}
+
+test "the unsaved board, a refused edit and an earlier copy are each named at the end, in order" {
+  run_scene(() => {
+    program = start_on(samples.kitchen_week)
+    someone_adds_note("Theirs")
+    _ = press(program, lock)
+    expect press(program, reload).contains("Your unsaved board was copied")
+    first_copy = copy_with("locked day Mon")
+
+    someone_adds_note("More")
+    _ = press(program, delete)
+    edit_text(program, text => "{text}shopping list\n".into_bytes())
+    expect press(program, "").contains("Your edit isn't on the board yet")
+    expect quit_from(program) == 1 and copies().size == 3
+
+    edit_copy = copy_with("shopping list")
+    board_copy = copies().filter(name => name != first_copy and name != edit_copy)[0]
+    mine = text_in(board_copy)
+    expect samples.outline_of(board_text.read(mine)) == "Mon: 2; Tue: 3; Thu:; Shelf: 4 1"
+
+    is_kept = "The text is printed above. A copy is in"
+    printed: List<Text> = [
+      mine,
+      "stripboard: Not saved: someone else has changed the file (^R loads it). "
+        + "{is_kept} {board_copy}",
+      "{mine}shopping list\n",
+      "stripboard: your last edit wasn't accepted. {is_kept} {edit_copy}",
+      "stripboard: Your unsaved board was copied to {first_copy}\n",
+    ]
+    expect output_of(program).ends_with(printed.join("\n"))
   })
 }
 

@@ -1,5 +1,5 @@
 // Ctrl-R, when someone else has changed the file, and undoing that.
-import server/scenarios { HostProcess, main_host, remove_file, write_file }
+import server/scenarios { HostProcess, main_host, read_file, remove_file, write_file }
 import ../board_text
 import ../keyboard {
   cast_key, delete, enter, escape, interrupt, lock, open_editor, quit, redo, reload, undo,
@@ -7,8 +7,8 @@ import ../keyboard {
 import ../samples
 import ./rig {
   add_note, after_move, copies, edit_text, file_outline, file_text, move_first_strip, my_board,
-  output_of, press, quit_from, run_scene, small_board, someone_adds_note, start_on, temp_folder,
-  text_in, with_note,
+  output_of, press, quit_from, run_scene, small_board, someone_adds_note, start_on, temp_files,
+  temp_folder, text_in, with_note,
 }
 
 with scenarios
@@ -55,6 +55,20 @@ test "Ctrl-R keeps the board if the file has gone" {
     remove_file("week.board")
     shown = press(program, reload)
     expect shown.contains("Mon: 2 strips") and shown.contains("Can't load the file")
+  })
+}
+
+test "Ctrl-R doesn't make a file that has gone, but the next change does" {
+  run_scene(() => {
+    program = start_on(samples.kitchen_week)
+    remove_file("week.board")
+    expect press(program, reload).contains("Can't load the file")
+    expect read_file("week.board") is none
+
+    _ = press(program, lock)
+    expect file_text().contains("locked day Mon")
+    expect file_outline() == "Mon!: 1 2; Tue: 3; Thu:; Shelf: 4"
+    expect quit_from(program) == 0 and temp_files().is_empty()
   })
 }
 

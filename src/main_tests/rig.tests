@@ -53,13 +53,18 @@ pub fn press(program: HostProcess, keys: Str) -> Text {
   pane.frame(0).text()
 }
 
-// Returns once the board takes keys again, which is 100 ms after the editor has closed, and before
-// any save.
-pub fn edit_text(program: HostProcess, change: fn(Str) -> List<u8>) {
+// Returns while the editor is still open.
+pub fn save_in_editor(program: HostProcess, change: fn(Str) -> List<u8>) {
   program.type_text(open_editor)
   _ = tasks.sleep(500ms)
   [draft] = files_named("draft.board") else panic("the editor isn't open")
   write_file(draft, change(text_in(draft)))
+}
+
+// Returns once the board takes keys again, which is 100 ms after the editor has closed, and before
+// any save.
+pub fn edit_text(program: HostProcess, change: fn(Str) -> List<u8>) {
+  save_in_editor(program, change)
   _ = tasks.sleep(650ms)
 }
 
@@ -80,6 +85,8 @@ pub fn file_outline() -> Text { samples.outline_of(board_text.read(file_text()))
 pub fn files_named(part: Str) -> List<Text> {
   main_host().edit_disk(disk => disk.files.keys().filter(name => name.contains(part)))
 }
+
+pub fn temp_files() -> List<Text> { files_named("{temp_folder}/") }
 
 pub fn copies() -> List<Text> { files_named("/stripboard-") }
 

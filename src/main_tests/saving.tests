@@ -1,7 +1,9 @@
 // Each change reaches the board's file.
 import tasks
 import server/scenarios { main_host }
-import ../keyboard { cast_key, delete, enter, interrupt, lock, quit, redo, right, undo, up }
+import ../keyboard {
+  cast_key, delete, end, enter, escape, home, interrupt, lock, quit, redo, right, undo, up,
+}
 import ../samples
 import ./rig {
   after_move, file_outline, file_text, move_first_strip, press, quit_from, run_scene, small_board,
@@ -55,6 +57,19 @@ test "a swap is saved with each note below its owner, and --cast follows it" {
     _ = press(program, undo + right.repeat(3) + enter + "tue" + enter + quit)
     expect scenarios.run_command("--cast week.board").stdout.lines()[1..]
       == ["1,Mara,SW,,WF,,,2,0,1", "2,Elias,SW,,X,WF,,2,0,0"]
+  })
+}
+
+test "a key that can't do its job says why, and the file isn't touched" {
+  run_scene(() => {
+    program = start_on(samples.kitchen_week)
+    expect press(program, enter + up).contains("The strip can't go any further that way.")
+    expect press(program, escape + home + delete).contains("Select a strip to shelve.")
+    expect press(program, end + up + enter).contains("Select a strip to pick up.")
+    expect press(program, lock).contains("The shelf can't be locked.")
+    expect press(program, redo).contains("There's nothing to redo.")
+    expect press(program, undo).contains("There's nothing to undo.")
+    expect quit_from(program) == 0 and file_text() == samples.kitchen_week
   })
 }
 

@@ -2,7 +2,7 @@
 import ../board_text
 import ../keyboard { delete, discard, down, enter, escape, lock, open_editor, undo }
 import ../samples { board_of }
-import ./rig { Screen, week_screen }
+import ./rig { Screen, kitchen_screen, week_screen }
 
 test "a note from the editor is shown, and can be undone" {
   var screen = week_screen()
@@ -42,6 +42,18 @@ test "a scene that an edit removes is named" {
   var screen = week_screen()
   expect screen.edit_text(open_editor, "\n1 ", "\n;; ").contains("Removed 1 scene (^Z to undo): 1")
   expect screen.press(undo).contains("Undone.") and screen.outline() == samples.week_outline
+}
+
+test "if an edit removes the selected strip, the cursor goes to its day, or else to the first" {
+  var screen = kitchen_screen()
+  _ = screen.press("3" + escape)
+  text = screen.app.text_to_edit()
+  kept = text.lines().filter(line => not line.starts_with("2 ") and not line.starts_with("3 "))
+  shown = screen.edit_text(open_editor, text, kept.join("\n"))
+  expect shown.lines().has("Removed 2 scenes (^Z to undo): 2, 3") and shown.contains("› ━━ Tue")
+
+  again = screen.edit_text(open_editor, "day Tue\n", "")
+  expect again.lines().has("The board is updated.") and again.contains("› ━━ Mon")
 }
 
 test "one edit may renumber a scene and take it across a locked day, and names the one removed" {

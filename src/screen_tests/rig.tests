@@ -33,6 +33,7 @@ pub fn Screen.outline(self) -> Text { outline_of(@app.board()) }
 
 pub fn week_screen() -> Screen { Screen.new(board_text.read(samples.week)) }
 pub fn cast_screen() -> Screen { Screen.new(board_text.read(samples.cast_week)) }
+pub fn kitchen_screen() -> Screen { Screen.new(board_text.read(samples.kitchen_week)) }
 pub fn rainy_screen() -> Screen { Screen.new(board_text.read(samples.rainy_week)) }
 
 // The keys that go to a day's banner and press Enter there.
