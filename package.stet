@@ -4,6 +4,6 @@ stet 55 sha384:26ddffcae810c9e652173bd82c143449b901fbec22662ef3d37be99e9c436ea6b
 limits src/main.stet
   may edit args, $TMPDIR, /tmp, /dev/tty
   may run anything
-  only src/main may use user.any_editor
+  only src/editor may use user.any_editor
   // Loading a board skips its locks, so it's only for the file.
-  only src/main may use src/app.App.load
+  only src/workspace may use src/app.App.load
