@@ -4,21 +4,21 @@ import terminal
 import user
 import ./workspace { Workspace }
 
-pub fn open(edit current: Workspace, screen: terminal.Screen) {
-  text = current.app.text_to_edit()
+pub fn open(edit state: Workspace, screen: terminal.Screen) {
+  text = state.app.text_to_edit()
   edited = screen.release_while(() => user.any_editor(text, io.temp_folder(), ".board")) catch e {
-    current.app.notice = :warning("Can't open the editor: {e}")
+    state.app.notice = :warning("Can't open the editor: {e}")
     return
   }
 
   match edited {
-    :saved(written) => current.app.accept_edit(written)
-    :no_editor => current.app.notice = :warning("Set VISUAL or EDITOR to your editor's command.")
-    :failed(_) => current.app.notice = :warning("The editor failed, so nothing was changed.")
+    :saved(written) => state.app.accept_edit(written)
+    :no_editor => state.app.notice = :warning("Set VISUAL or EDITOR to your editor's command.")
+    :failed(_) => state.app.notice = :warning("The editor failed, so nothing was changed.")
     :draft_left(left_in, _) => {
       message = "The editor failed. Your text is in {left_in.display()}"
-      current.app.notice = :warning(message)
-      current.reminders.push(message)
+      state.app.notice = :warning(message)
+      state.reminders.push(message)
     }
   }
 }

@@ -29,27 +29,25 @@ const time_to_stop = 5s
 
 const save_interval = 250ms
 
-fn show(edit current: Workspace, path: Path) {
-  view.show(edit current.app)
-  if ui.is_pressed(:char('r'), mods: :ctrl) { current.reload(path) }
-  if current.has_unsaved_changes() and ui.every("save", save_interval) {
-    current.save_changes(path)
-  }
+fn show(edit state: Workspace, path: Path) {
+  view.show(edit state.app)
+  if ui.is_pressed(:char('r'), mods: :ctrl) { state.reload(path) }
+  if state.has_unsaved_changes() and ui.every("save", save_interval) { state.save_changes(path) }
 }
 
 // Takes over the terminal, runs the view until it ends, and then puts the terminal back.
-fn run_on_screen(edit current: Workspace, path: Path) -> ui.Ending {
+fn run_on_screen(edit state: Workspace, path: Path) -> ui.Ending {
   // Without `uses_alt: false`, a letter that's typed just after Esc would be lost.
   options = ui.Options { uses_mouse: false, uses_alt: false }
   (ending, received) = terminal.full_screen(time_to_stop, screen => with ScreenIo = screen.io() {
     ui.run_with_hand_over(
-      edit current,
+      edit state,
       options,
       (edit draft, edit provider) => with ui.View = edit provider { show(edit draft, path) },
-      on_hand_over: (edit handed) => {
+      on_hand_over: (edit current) => {
         // The editor may stay open for hours, and no timer runs until it's closed.
-        handed.save_changes(path)
-        editor.open(edit handed, screen)
+        current.save_changes(path)
+        editor.open(edit current, screen)
       },
     )
   })
@@ -79,11 +77,11 @@ fn main() -> u8 {
   path = options.file.path()
   if options.cast { return grid_csv.print(path) }
 
-  var current = Workspace.open(path) catch e {
+  var state = Workspace.open(path) catch e {
     return io.report(1, "stripboard: can't read the board: {e}")
   }
 
-  exit_code: u8 = match run_on_screen(edit current, path) {
+  exit_code: u8 = match run_on_screen(edit state, path) {
     :quit => 0
     :interrupted => 130  // as a shell reports Ctrl-C
   } catch e {
@@ -91,9 +89,8 @@ fn main() -> u8 {
   }
 
   // The user's work is kept however the screen ended.
-  current.save_changes(path)
-  unsaved = workspace.unsaved_work(current.app)
+  unsaved = state.finish(path)
   rescue.copy_and_print(unsaved)
-  for message in current.reminders { io.print_error("stripboard: {message}") }
+  for message in state.reminders { io.print_error("stripboard: {message}") }
   if unsaved.is_empty() { exit_code } else { 1 }
 }

@@ -21,6 +21,8 @@ pub fn Workspace.open(path: Path) -> Workspace {
   Workspace { app: App.new(board), file }
 }
 
+// This alone says whether the board is unsaved. `save_problem` only says why, once a save has
+// failed.
 pub fn Workspace.has_unsaved_changes(self) -> Bool { @app.history.revision != @saved_revision }
 
 // After a failure, the user is told and can go on working, and the save is tried again.
@@ -87,13 +89,18 @@ fn Workspace.mark_saved(edit self) {
   @app.save_problem = none
 }
 
-pub fn unsaved_work(app: App) -> List<Unsaved> {
+// Tries one last save, and returns the work that the board's file still doesn't have.
+pub fn Workspace.finish(edit self, path: Path) -> List<Unsaved> {
+  claim result.is_empty() == (not @has_unsaved_changes() and @app.mode is not :mending(_))
+
+  @save_changes(path)
   var work = List<Unsaved>()
-  if app.save_problem is some(problem) {
-    work.push(Unsaved { text: board_text.write(app.board()), reason: problem })
+  if @has_unsaved_changes() {
+    reason = @app.save_problem else panic("`save_changes` claims to say why it failed")
+    work.push(Unsaved { text: board_text.write(@app.board()), reason })
   }
 
-  if app.mode is :mending(draft) {
+  if @app.mode is :mending(draft) {
     work.push(Unsaved { text: draft.text, reason: "your last edit wasn't accepted" })
   }
 
