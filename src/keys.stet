@@ -2,7 +2,7 @@
 import idmap { Id }
 import extra/term_ui as ui
 import extra/tui { Event, Key, Mods }
-import ./app { App }
+import ./app { App, Mode }
 import ./board { Day, Direction, Place, Scene, Swap }
 import ./search { Search }
 
@@ -34,9 +34,26 @@ spec fn direction_of(key: Key) -> Direction? {
   }
 }
 
-// Returns false for a key that's left to main, such as Ctrl-R, or to the event loop, such as
-// Ctrl-C.
-pub fn handle(edit app: App, event: Event) -> Bool {
+// What's still to be done about a key.
+pub type Outcome =
+  | done
+  // The caller has the file, so it does the loading.
+  | load_file
+  // The event loop has keys of its own, such as Ctrl-C.
+  | pass_on
+
+// Handles the key that has just been pressed, if there is one. Call it before the view is drawn.
+pub fn listen(edit app: App) -> Outcome {
+  var outcome = Outcome.done
+  ui.intercept_keys(event => {
+    outcome = handle(edit app, event)
+    outcome is not :pass_on
+  })
+
+  outcome
+}
+
+fn handle(edit app: App, event: Event) -> Outcome {
   // An arrow moves the strip that's held.
   claim if event is :key(key, _)
       and old app.mode is :holding(strip)
@@ -92,10 +109,9 @@ pub fn handle(edit app: App, event: Event) -> Bool {
     }
   }
 
-  // Nor does main get Ctrl-R while an edit or the question waits.
-  claim if old app.mode is :mending(_) | :confirming_undo and event is :key(:char('r'), :ctrl) {
-    result
-  }
+  // Only Ctrl-R asks for a load, and not while an edit or the question waits.
+  claim (result is :load_file)
+    == (event is :key(:char('r'), :ctrl) and old app.mode is not :mending(_) | :confirming_undo)
 
   // In the grid, only undo, redo and Space change the board, and Space moves no strip and changes
   // no lock.
@@ -112,7 +128,7 @@ pub fn handle(edit app: App, event: Event) -> Bool {
       and ((app.grid_cursor is none) == (old app.grid_cursor is none)) == is_waiting
   }
 
-  :key(key, mods) = event else return false
+  :key(key, mods) = event else return :pass_on
   app.notice = :nothing
   if mods is :ctrl and key is :char(letter) { return run_command(edit app, letter) }
 
@@ -127,28 +143,35 @@ pub fn handle(edit app: App, event: Event) -> Bool {
     :confirming_undo => while_confirming(edit app, key, mods)
   }
 
-  true
+  :done
 }
 
-fn run_command(edit app: App, letter: Char) -> Bool {
-  is_mending = app.mode is :mending(_)
+// Whether Ctrl and this letter do nothing until the question is answered, or the draft is mended or
+// discarded.
+table must_wait(mode: Mode, letter: Char) -> Bool {
+  :confirming_undo | 'c' or 'q'                      => false
+  :confirming_undo | _                               => true
+  :mending(_)      | 'k' or 'o' or 'r' or 'y' or 'z' => true
+  _                | _                               => false
+}
+
+fn run_command(edit app: App, letter: Char) -> Outcome {
+  if must_wait(app.mode, letter) { return :done }
+
   is_in_grid = app.grid_cursor is not none
   match letter {
-    'c' => return false
-    'q' => ui.quit()
-    _ if app.mode is :confirming_undo => {}
+    'd' if app.mode is :mending(_) => app.browse()
     'e' => ui.hand_over()
-    'd' if is_mending => app.browse()
-    'k' | 'z' | 'y' | 'r' | 'o' if is_mending => {}
+    'k' => if not is_in_grid { app.toggle_lock() }
     'o' => if is_in_grid { app.close_grid() } else { app.open_grid() }
-    'k' if is_in_grid => {}
-    'k' => app.toggle_lock()
-    'z' => app.undo_or_ask()
+    'q' => ui.quit()
+    'r' => return :load_file
     'y' => app.redo()
-    else => return false
+    'z' => app.undo_or_ask()
+    else => return :pass_on
   }
 
-  true
+  :done
 }
 
 fn while_browsing(edit app: App, key: Key) {

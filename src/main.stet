@@ -12,6 +12,7 @@ import ./board_file { BoardFile }
 import ./editor
 import ./grid_csv
 import ./history { History }
+import ./keys
 import ./rescue
 import ./view
 import ./workspace { Workspace }
@@ -29,9 +30,11 @@ const time_to_stop = 5s
 
 const save_interval = 250ms
 
+// This runs several times for each key, so it changes the state only when a key or the timer says
+// so.
 fn show(edit state: Workspace, path: Path) {
-  view.show(edit state.app)
-  if ui.is_pressed(:char('r'), mods: :ctrl) { state.reload(path) }
+  if keys.listen(edit state.app) is :load_file { state.reload(path) }
+  view.show(state.app)
   if state.has_unsaved_changes() and ui.every("save", save_interval) { state.save_changes(path) }
 }
 

@@ -29,10 +29,7 @@ const prompt_gap = 2
 const muted = Style { dim: true }
 const warning = Style { color: :red, bold: true }
 
-// This runs again after every key, so it changes the state only inside a handler.
-pub fn show(edit app: App) {
-  ui.intercept_keys(event => keys.handle(edit app, event))
-
+pub fn show(app: App) {
   // If there are too few rows, it's this that is cut, and not a message or a prompt.
   ui.column(height: :fill, () => {
     if app.grid_cursor is some(cursor) { grid_screen(app, cursor) } else { board_screen(app) }

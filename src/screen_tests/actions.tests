@@ -2,9 +2,8 @@
 import ../board_text
 import ../keyboard {
   backspace, cast_key, delete, discard, down, end, enter, escape, left, lock, open_editor, pasted,
-  redo, right, tab, undo, up,
+  redo, reload, right, tab, undo, up,
 }
-import ../keys
 import ../samples
 import ./rig { Screen }
 
@@ -96,7 +95,8 @@ pub fn perform(edit screen: Screen, action: Action, boards: [Text] = hall_boards
     :rewrite(version) => try_edit(edit screen, boards[version % boards.size])
     :load(version) => {
       // As in main, nothing is loaded unless the key gets through.
-      if not keys.handle(edit screen.app, :key(:char('r'), :ctrl)) {
+      _ = screen.press(reload)
+      if replace(edit screen.wants_load, false) {
         screen.app.load(board_text.read(boards[version % boards.size]))
       }
 

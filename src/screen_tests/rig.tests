@@ -5,10 +5,16 @@ import ../app { App }
 import ../board { Board }
 import ../board_text
 import ../keyboard { enter, home, right }
+import ../keys
 import ../samples { outline_of }
 import ../view
 
-pub data Screen { app: App, session: ui.Session }
+pub data Screen {
+  app: App,
+  session: ui.Session,
+  // Set by a Ctrl-R that main would act on.
+  wants_load: Bool = false,
+}
 
 pub fn Screen.new(take board: Board, size: (Int, Int) = (80, 24)) -> Screen {
   Screen { app: App.new(board), session: ui.Session.new(size) }
@@ -17,7 +23,11 @@ pub fn Screen.new(take board: Board, size: (Int, Int) = (80, 24)) -> Screen {
 // Returns the text on the screen after these keys are typed.
 pub fn Screen.press(edit self, typed: Str) -> Text {
   @session.send_keys(typed, uses_alt: false)
-  frame = @session.render((edit provider) => with ui.View = edit provider { view.show(edit @app) })
+  frame = @session.render((edit provider) => with ui.View = edit provider {
+    if keys.listen(edit @app) is :load_file { @wants_load = true }
+    view.show(@app)
+  })
+
   frame.text()
 }
 
