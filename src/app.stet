@@ -1,11 +1,12 @@
 // The state of the interface, and what the user can do to it. There are no ports here.
 import idmap { Id }
-import ./board { Board, Day, Direction, Locked, Move, Place, Scene, Slot, Swap }
-import ./board_text { BadLine }
+import ./board { Board, Day, Direction, Move, Place, Scene, Slot, Swap }
+import ./board_text
 import ./grid { Grid }
 import ./grid_cursor { GridCursor }
 import ./history { Change, History }
 import ./layout { Layout, Row }
+import ./messages { Notice }
 import ./rewrite
 import ./search { Search }
 
@@ -23,12 +24,6 @@ pub type Mode =
 
 // Text from the editor that wasn't accepted, and why not.
 pub data Draft { text: Text, problem: Text }
-
-pub type Notice = nothing | news(Text) | warning(Text)
-
-pub fn Notice.text(self) -> Str {
-  if self is :news(text) | :warning(text) { text } else { "" }
-}
 
 pub type App {
   pub readonly history: History,
@@ -173,7 +168,7 @@ pub fn App.pick_up(edit self) {
   match @selected() {
     :strip(strip) => @mode = :holding(strip)
     :banner(:day(day)) => @name_other_day(day, "")
-    :banner(:shelf) => @notice = :warning("Select a strip to pick up.")
+    :banner(:shelf) => @notice = messages.no_strip_to_pick_up
   }
 }
 
@@ -204,13 +199,13 @@ pub fn App.toggle_away(edit self) {
   grid = @grid()
   place = @board().place_at(cursor.column_in(@board()))
   (some(number), :day(day)) = (grid.rows.get(cursor.row_in(grid))?.number, place) else {
-    @notice = :warning("Press ^E to write in days and cast.")
+    @notice = messages.no_cell
     return
   }
 
   @history.toggle_away(day, number)
   proof layout.only_strips_show(@layout, old @history.board, @history.board)
-  @notice = :news(@describe_away(day, number))
+  @notice = :news(messages.away_state(@board(), day, number))
 }
 
 pub fn App.step(edit self, strip: Id<Scene>, direction: Direction) {
@@ -219,7 +214,7 @@ pub fn App.step(edit self, strip: Id<Scene>, direction: Direction) {
   if @board().step(strip, direction) is some(move) {
     _ = @try_move(move)
   } else {
-    @notice = :warning("The strip can't go any further that way.")
+    @notice = messages.no_further
   }
 }
 
@@ -227,7 +222,7 @@ pub fn App.shelve(edit self) {
   claim if (old self).selected() is :strip(strip) { @has_sent(old self, strip, :shelf) }
 
   :strip(strip) = @selected() else {
-    @notice = :warning("Select a strip to shelve.")
+    @notice = messages.no_strip_to_shelve
     return
   }
 
@@ -238,11 +233,9 @@ pub fn App.shelve(edit self) {
 pub fn App.send(edit self, strip: Id<Scene>, to: Place) {
   claim @has_sent(old self, strip, to)
 
-  scene = "Scene {@board().scenes.at(strip).number}"
-  place = "{@board().name_of(to)}"
   if @board().place_of(strip) == to {
-    @notice = :news("{scene} is already on {place}.")
-  } else if not @try_move(@board().move_to_end(strip, to), "{scene} is now on {place}.") {
+    @notice = messages.already_there(@board(), strip, to)
+  } else if not @try_move(@board().move_to_end(strip, to), messages.sent(@board(), strip, to)) {
     return
   }
 
@@ -259,7 +252,7 @@ fn App.try_move(edit self, move: Move, news: Str = "") -> Bool {
 
   holds_before = @grid().all_hold_days()
   @history.move(move) catch locked {
-    @notice = @refusal(locked)
+    @notice = messages.refusal(@board(), locked)
     return false
   }
 
@@ -273,7 +266,7 @@ fn App.try_move(edit self, move: Move, news: Str = "") -> Bool {
 
   @layout = Layout.of(@history.board)
   @select(:strip(move.strip))
-  @notice = move_notice(news, holds_before, @grid().all_hold_days())
+  @notice = messages.with_hold_days(news, holds_before, @grid().all_hold_days())
   true
 }
 
@@ -283,13 +276,13 @@ pub fn App.swap(edit self, swap: Swap) {
 
   if @board().has_nothing_to_swap(swap) {
     @browse()
-    @notice = :news("Nothing to swap.")
+    @notice = messages.nothing_to_swap
     return
   }
 
   holds_before = @grid().all_hold_days()
   @history.swap(swap) catch locked {
-    @notice = @refusal(locked)
+    @notice = messages.refusal(@board(), locked)
     return
   }
 
@@ -297,32 +290,20 @@ pub fn App.swap(edit self, swap: Swap) {
   @layout = Layout.of(@history.board)
   @browse()
   @select(:banner(:day(swap.first)))
-  @notice = move_notice("Swapped {@describe_days(swap)}.", holds_before, @grid().all_hold_days())
-}
-
-fn App.refusal(self, locked: Locked) -> Notice {
-  name = @board().name_of(:day(locked.day))
-  :warning("{name} is locked: no strip moves into, out of or across it.")
-}
-
-fn move_notice(news: Str, holds_before: Int, holds_after: Int) -> Notice {
-  if holds_before != holds_after {
-    return :news("{news} Hold days: {holds_before} → {holds_after}.".trim_start())
-  }
-
-  if news.is_empty() { :nothing } else { :news(news) }
+  news = messages.swapped(@board(), swap)
+  @notice = messages.with_hold_days(news, holds_before, @grid().all_hold_days())
 }
 
 pub fn App.toggle_lock(edit self) {
   :day(day) = @selected_place() else {
-    @notice = :warning("The shelf can't be locked.")
+    @notice = messages.shelf_has_no_lock
     return
   }
 
   @history.toggle_lock(day)
   proof layout.only_strips_show(@layout, old @history.board, @history.board)
   if @mode is :finding(_) { @browse() }
-  @notice = :news(@describe_lock(day))
+  @notice = :news(messages.lock_state(@board(), day))
 }
 
 pub fn App.text_to_edit(self) -> Text {
@@ -357,13 +338,16 @@ pub fn App.accept_edit(edit self, text: Str) {
 
   // This comes first, since a name that was ruined may also look like a bad line or a broken lock.
   if text != current and board_text.first_unreadable_line(text) is some(bad) {
-    return @refuse_edit(text, quote(bad, text))
+    return @refuse_edit(text, messages.bad_line(bad, text))
   }
 
-  edited = board_text.read(text) catch bad { return @refuse_edit(text, quote(bad, text)) }
+  edited = board_text.read(text) catch bad {
+    return @refuse_edit(text, messages.bad_line(bad, text))
+  }
+
   if board_text.write(edited) == current {
     @browse()
-    @notice = :news("Nothing was changed.")
+    @notice = messages.nothing_edited
     return
   }
 
@@ -372,17 +356,7 @@ pub fn App.accept_edit(edit self, text: Str) {
   @history.rewrite(edited) catch breach { return @refuse_edit(text, "{breach.message()}.") }
   @layout = Layout.of(@history.board)
   @show_new_board(bookmark)
-  @notice = if removed.is_empty() {
-    :news("The board is updated.")
-  } else {
-    :warning(
-      "Removed {removed.size.with_noun("scene", "scenes")} (^Z to undo): {removed.join(", ")}"
-    )
-  }
-}
-
-fn quote(bad: BadLine, text: Str) -> Text {
-  "Line {bad.number}: {bad.problem.message}.\n\n{text.lines()[bad.number - 1].trim()}"
+  @notice = messages.edited(removed)
 }
 
 fn App.refuse_edit(edit self, text: Str, problem: Str) { @mode = :mending(Draft { text, problem }) }
@@ -396,7 +370,7 @@ pub fn App.load(edit self, take board: Board) {
 
   if board_text.write(board) == board_text.write(@board()) {
     @browse()
-    @notice = :news("The file has the same board, so nothing was changed.")
+    @notice = messages.nothing_to_load
     return
   }
 
@@ -404,7 +378,7 @@ pub fn App.load(edit self, take board: Board) {
   @history.load(board)
   @layout = Layout.of(@history.board)
   @show_new_board(bookmark)
-  @notice = :news("The file is loaded. ^Z puts your own board back in its place.")
+  @notice = messages.loaded
 }
 
 // Undoing a load saves over someone else's work, so that waits for a yes.
@@ -421,7 +395,7 @@ pub fn App.undo(edit self) {
 
   bookmark = @bookmark()
   change = @history.undo() else {
-    @notice = :warning("There's nothing to undo.")
+    @notice = messages.nothing_to_undo
     return
   }
 
@@ -435,7 +409,7 @@ pub fn App.redo(edit self) {
 
   bookmark = @bookmark()
   change = @history.redo() else {
-    @notice = :warning("There's nothing to redo.")
+    @notice = messages.nothing_to_redo
     return
   }
 
@@ -446,30 +420,16 @@ pub fn App.redo(edit self) {
 // Goes to what an undo or a redo has changed.
 fn App.show_replayed(edit self, verb: Str, change: Change, bookmark: Bookmark) {
   held = @held_strip()
+  @notice = messages.replayed(verb, @board(), change)
   match change {
-    :move(move) => {
-      @select(:strip(move.strip))
-      number = @board().scenes.at(move.strip).number
-      @notice = :news("{verb}. Scene {number} is on {@board().name_of(move.to)}.")
-    }
-    :swap(swap) => {
-      @select(:banner(:day(swap.first)))
-      @notice = :news("{verb}. {@describe_days(swap)} traded strips.")
-    }
-    :set_lock(day, _) => {
-      @select(:banner(:day(day)))
-      @notice = :news("{verb}. {@describe_lock(day)}")
-    }
+    :move(move) => @select(:strip(move.strip))
+    :swap(swap) => @select(:banner(:day(swap.first)))
+    :set_lock(day, _) => @select(:banner(:day(day)))
     :set_away(day, number, _) => {
       @select(:banner(:day(day)))
       if @grid_cursor is not none { @grid_cursor = GridCursor(@board(), number, day) }
-      @notice = :news("{verb}. {@describe_away(day, number)}")
     }
-    :replace(_, _) => {
-      @show_new_board(bookmark)
-      @notice = :news("{verb}. The whole board was replaced.")
-      return
-    }
+    :replace(_, _) => return @show_new_board(bookmark)
   }
 
   // A strip stays in hand only if it's the one that has moved.
@@ -478,20 +438,6 @@ fn App.show_replayed(edit self, verb: Str, change: Change, bookmark: Bookmark) {
   } else {
     :browsing
   }
-}
-
-fn App.describe_days(self, swap: Swap) -> Text {
-  "{@board().days.at(swap.first).name} and {@board().days.at(swap.second).name}"
-}
-
-fn App.describe_lock(self, id: Id<Day>) -> Text {
-  day = @board().days.at(id)
-  if day.is_locked { "{day.name} is locked." } else { "{day.name} is unlocked." }
-}
-
-fn App.describe_away(self, day: Id<Day>, number: Int) -> Text {
-  state = if @board().is_away(number, :day(day)) { "away" } else { "free" }
-  "{@board().character_name(number)} is {state} on {@board().days.at(day).name}."
 }
 
 // Where the cursor is, in terms that still mean something on a board with other ids.
