@@ -96,7 +96,7 @@ pub fn App.jump_days(edit self, days: Int) {
   if @layout.sections.get(position)?.place is some(place) { @select(:banner(place)) }
 }
 
-// Puts down the strip that's held, ends a search where it is, discards a draft or answers no.
+// Puts down the strip that's held, or ends a search or a prompt where it is.
 pub fn App.browse(edit self) { @mode = :browsing }
 
 fn App.select(edit self, row: Row) {

@@ -41,7 +41,7 @@ pub fn App.accept_edit(edit self, text: Str) {
   }
 
   if board_text.write(edited) == current {
-    @browse()
+    @mode = :browsing
     @notice = messages.nothing_edited
     return
   }
@@ -56,6 +56,9 @@ pub fn App.accept_edit(edit self, text: Str) {
 
 fn App.refuse_edit(edit self, text: Str, problem: Str) { @mode = :mending(Draft { text, problem }) }
 
+// The user's text is gone after this.
+pub fn App.discard_draft(edit self) { @mode = :browsing }
+
 pub fn App.load(edit self, take board: Board) {
   claim if board_text.write(old board) == board_text.write(old @history.board) {
     identical(@history, old @history)
@@ -64,7 +67,7 @@ pub fn App.load(edit self, take board: Board) {
   }
 
   if board_text.write(board) == board_text.write(@board()) {
-    @browse()
+    @mode = :browsing
     @notice = messages.nothing_to_load
     return
   }
@@ -95,6 +98,6 @@ fn App.show_new_board(edit self, bookmark: Bookmark) {
     :banner(@board().place_at(0))
   }
 
-  @browse()
+  @mode = :browsing
   @select(row)
 }

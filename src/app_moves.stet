@@ -1,15 +1,10 @@
 // Moving strips, swapping days and locking them.
 part of app
 
-// Picks up the selected strip, or starts a swap from a day's banner.
-pub fn App.pick_up(edit self) {
+pub fn App.hold(edit self, strip: Id<Scene>) {
   proved require @grid_cursor is none
 
-  match @selected() {
-    :strip(strip) => @mode = :holding(strip)
-    :banner(:day(day)) => @name_other_day(day, "")
-    :banner(:shelf) => @notice = messages.no_strip_to_pick_up
-  }
+  @mode = :holding(strip)
 }
 
 pub fn App.step(edit self, strip: Id<Scene>, direction: Direction) {

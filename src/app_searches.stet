@@ -6,7 +6,7 @@ pub fn App.find(edit self, typed: Str) {
   proved require @grid_cursor is none
 
   @mode = if typed.is_blank() { :browsing } else { :finding(search.for_strips(@board(), typed)) }
-  @cycle_matches(0)
+  @select_match()
 }
 
 // Looks for the day that the held strip is to be sent to.
@@ -20,6 +20,12 @@ pub fn App.name_destination(edit self, strip: Id<Scene>, typed: Str) {
   }
 }
 
+pub fn App.start_swap(edit self, day: Id<Day>) {
+  proved require @grid_cursor is none
+
+  @name_other_day(day, "")
+}
+
 // Looks for the day whose strips this one is to take.
 pub fn App.name_other_day(edit self, day: Id<Day>, typed: Str) {
   proved require @grid_cursor is none
@@ -28,9 +34,17 @@ pub fn App.name_other_day(edit self, day: Id<Day>, typed: Str) {
 }
 
 pub fn App.cycle_matches(edit self, steps: Int) {
-  if edit @mode is :sending(_, places) { return places.cycle(steps) }
-  if edit @mode is :swapping(_, days) { return days.cycle(steps) }
-  :finding(strips) = edit @mode else return
-  strips.cycle(steps)
-  if strips.chosen() is some(strip) { @select(:strip(strip)) }
+  match edit @mode {
+    :finding(strips) => strips.cycle(steps)
+    :sending(_, places) => places.cycle(steps)
+    :swapping(_, days) => days.cycle(steps)
+    else => {}
+  }
+
+  @select_match()
+}
+
+// Only a search for a strip moves the cursor. One for a day leaves it on what's being moved.
+fn App.select_match(edit self) {
+  if @mode is :finding(strips) and strips.chosen() is some(strip) { @select(:strip(strip)) }
 }

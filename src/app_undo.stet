@@ -8,6 +8,8 @@ pub fn App.undo_or_ask(edit self) {
   if @history.would_undo_load() { @mode = :confirming_undo } else { @undo() }
 }
 
+pub fn App.decline_undo(edit self) { @mode = :browsing }
+
 pub fn App.undo(edit self) {
   proved require @mode is :confirming_undo or not @history.would_undo_load()
   claim @history.now() == max((old @history).now() - 1, 0)

@@ -4,6 +4,7 @@ import extra/term_ui as ui
 import extra/tui { Event, Key, Mods }
 import ./app { App, Mode }
 import ./board { Day, Direction, Place, Scene, Swap }
+import ./messages
 import ./search { Search }
 
 const rows_per_jump = 10
@@ -160,7 +161,7 @@ fn run_command(edit app: App, letter: Char) -> Outcome {
 
   is_in_grid = app.grid_cursor is not none
   match letter {
-    'd' if app.mode is :mending(_) => app.browse()
+    'd' if app.mode is :mending(_) => app.discard_draft()
     'e' => ui.hand_over()
     'k' => if not is_in_grid { app.toggle_lock() }
     'o' => if is_in_grid { app.close_grid() } else { app.open_grid() }
@@ -187,7 +188,11 @@ fn while_browsing(edit app: App, key: Key) {
     :end => app.move_cursor(app.layout.rows.size)
     :left => app.jump_days(-1)
     :right => app.jump_days(1)
-    :enter => app.pick_up()
+    :enter => match app.selected() {
+      :strip(strip) => app.hold(strip)
+      :banner(:day(day)) => app.start_swap(day)
+      :banner(:shelf) => app.notice = messages.no_strip_to_pick_up
+    }
     :delete => app.shelve()
     else => {}
   }
@@ -213,8 +218,7 @@ fn while_finding(edit app: App, strips: Search<Id<Scene>>, key: Key) {
     :backspace => app.find(without_last_char(strips.typed))
     :up => app.cycle_matches(-1)
     :down | :tab => app.cycle_matches(1)
-    // With no match, the cursor is on a strip that the user didn't ask for.
-    :enter if strips.chosen() is not none => app.pick_up()
+    :enter => if strips.chosen() is some(strip) { app.hold(strip) }
     :escape => app.browse()
     else => {}
   }
@@ -250,7 +254,7 @@ fn while_sending(edit app: App, strip: Id<Scene>, places: Search<Place>, key: Ke
     :up => app.cycle_matches(-1)
     :down | :tab => app.cycle_matches(1)
     :enter => if places.chosen() is some(place) { app.send(strip, place) }
-    :escape => app.pick_up()
+    :escape => app.hold(strip)
     else => {}
   }
 }
@@ -279,7 +283,7 @@ fn while_confirming(edit app: App, key: Key, mods: Mods) {
 
   match key {
     :char('y') if mods is :plain => app.undo()
-    :char('n') | :escape => app.browse()
+    :char('n') | :escape => app.decline_undo()
     else => {}
   }
 }

@@ -1,4 +1,4 @@
-// What App says to the user.
+// What App and its keys say to the user.
 import idmap { Id }
 import ./board { Board, Day, Locked, Place, Scene, Swap }
 import ./board_text { BadLine }
