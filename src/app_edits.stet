@@ -46,11 +46,11 @@ pub fn App.accept_edit(edit self, text: Str) {
     return
   }
 
-  bookmark = @bookmark()
   removed = rewrite.scenes_only_on(@board(), edited)
-  @history.rewrite(edited) catch breach { return @refuse_edit(text, "{breach.message()}.") }
-  @layout = Layout.of(@history.board)
-  @show_new_board(bookmark)
+  show_new_board(edit self, edited, History.rewrite) catch breach {
+    return @refuse_edit(text, "{breach.message()}.")
+  }
+
   @notice = messages.edited(removed)
 }
 
@@ -72,11 +72,21 @@ pub fn App.load(edit self, take board: Board) {
     return
   }
 
-  bookmark = @bookmark()
-  @history.load(board)
-  @layout = Layout.of(@history.board)
-  @show_new_board(bookmark)
+  show_new_board(edit self, board, History.load)
   @notice = messages.loaded
+}
+
+// Has `put` make this the history's board, and then shows it with the cursor where it was. As a
+// method, it would have to keep App's claims on every method for any `put` at all.
+inline fn show_new_board<E>(
+  edit app: App,
+  take board: Board,
+  put: fn(edit History, take Board) fails E,
+) {
+  bookmark = app.bookmark()
+  put(edit app.history, board)
+  app.layout = Layout.of(app.history.board)
+  app.return_to(bookmark)
 }
 
 // Where the cursor is, in terms that still mean something on a board with other ids.
@@ -87,7 +97,7 @@ fn App.bookmark(self) -> Bookmark {
   Bookmark { scene, place: @board().name_of(@selected_place()) }
 }
 
-fn App.show_new_board(edit self, bookmark: Bookmark) {
+fn App.return_to(edit self, bookmark: Bookmark) {
   claim @mode is :browsing and identical(@history, old @history)
 
   row: Row = if bookmark.scene is some(number) and @board().find_scene(number) is some(strip) {

@@ -51,7 +51,7 @@ fn App.show_replayed(edit self, verb: Str, change: Change, bookmark: Bookmark) {
       @select(:banner(:day(day)))
       if @grid_cursor is not none { @grid_cursor = GridCursor(@board(), number, day) }
     }
-    :replace(_, _) => return @show_new_board(bookmark)
+    :replace(_, _) => return @return_to(bookmark)
   }
 
   // A strip stays in hand only if it's the one that has moved.
