@@ -157,6 +157,8 @@ table must_wait(mode: Mode, letter: Char) -> Bool {
 }
 
 fn run_command(edit app: App, letter: Char) -> Outcome {
+  claim if old app.mode is :confirming_undo { identical(app, old app) }
+
   if must_wait(app.mode, letter) { return :done }
 
   is_in_grid = app.grid_cursor is not none
