@@ -18,7 +18,8 @@ const help = """
 // Saved files still have these, so a line that's changed in `help` has to be added here.
 const retired_help = ";;             # NOTE    for a note on the day or strip above it."
 
-const help_words: List<List<Text>> = "{help}\n{retired_help}".lines().map(line => words_of(line))
+const help_words: List<List<Text>> =
+  "{help}\n{retired_help}".lines().map(line => split_at_spaces(line))
 
 pub table Problem      | message: Str {
   unknown_line         | "expected cast, day, locked day, away, shelf, a strip or a # note"
@@ -147,9 +148,11 @@ fn Reader.read_line(edit self, line: Str) {
 }
 
 // Compares words, since an editor may have changed the spacing.
-fn is_help(line: Str) -> Bool { line.starts_with(";;") and help_words.has(words_of(line)) }
+fn is_help(line: Str) -> Bool {
+  line.starts_with(";;") and help_words.has(split_at_spaces(line))
+}
 
-fn words_of(line: Str) -> List<Text> { line.words().map(word => "{word}") }
+fn split_at_spaces(line: Str) -> List<Text> { line.words().map(word => "{word}") }
 
 fn Reader.enter(edit self, place: Place) {
   @place = place

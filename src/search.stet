@@ -4,6 +4,7 @@ import text_search
 import unicode
 import extra/fuzzy
 import ./board { Board, Day, Place, Scene }
+import ./words { words_of }
 
 // What has been typed, what it matches with the best first, and which of those is chosen.
 pub type Search<T> {
@@ -103,19 +104,6 @@ fn Phrase.find_in(self, words: [Text]) -> Size? {
 fn can_stand_for(last_typed: Str, word: Str) -> Bool {
   (_, digits) = unicode.split_suffix_where(last_typed, unicode.is_digit)
   if digits.is_empty() { word.starts_with(last_typed) } else { word == last_typed }
-}
-
-// A word is a run of letters and digits, whatever touches it.
-pub fn words_of(text: Str) -> List<Text> {
-  parts = unicode.split_where(text, char => not is_in_word(char))
-  parts.filter(part => not part.is_empty()).map(word => "{word}")
-}
-
-// A mark that folding leaves, such as a Hindi vowel sign, is part of its letter.
-fn is_in_word(char: Char) -> Bool {
-  unicode.is_letter(char)
-    or unicode.is_digit(char)
-    or unicode.category(char) is :nonspacing_mark | :spacing_mark
 }
 
 // One typed word, with its score for each cast number whose character it matches.

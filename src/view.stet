@@ -1,7 +1,6 @@
 // What the screen shows: the days' strips with the shelf below them, a list of the days' totals at
 // the side, and a few lines about the selected row.
 import idmap { Id }
-import unicode
 import extra/term_ui as ui
 import extra/tui { Frame, Style }
 import ./app { App }
@@ -11,6 +10,7 @@ import ./grid_cursor { GridCursor }
 import ./keys
 import ./pages
 import ./search { Search }
+import ./strip_color
 
 part grid_view
 
@@ -150,7 +150,7 @@ fn strip_line(app: App, strip: Id<Scene>, columns: Size) -> Line {
   number = scene.number.pad_end(number_columns)
   cast = fitted(scene.cast_text(","), min(columns / 6, max_cast_columns))
   is_match = app.mode is :finding(strips) and strips.matches.has(strip)
-  paper = Style { color: :numbered(16), background: :numbered(strip_color(scene.set)) }
+  paper = Style { color: :numbered(16), background: :numbered(strip_color.of(scene.set)) }
   is_clash = not app.board().clashes(strip, app.board().place_of(strip)).is_empty()
   Line {
     mark: if is_match { "•" } else { " " },
@@ -159,28 +159,6 @@ fn strip_line(app: App, strip: Id<Scene>, columns: Size) -> Line {
     right: "{cast} {pages.text(scene.length).pad_start(length_columns)}",
     style: if app.mode is :finding(_) and not is_match { muted } else { paper },
   }
-}
-
-fn strip_color(set: Str) -> u8 {
-  heading = set.upper_ascii()
-  customary_color(heading.starts_with("EXT"), is_at_night(heading))
-}
-
-// A place's name may have either word, so one that stands alone between punctuation counts first.
-fn is_at_night(heading: Str) -> Bool {
-  parts = unicode.split_where(heading, unicode.is_punctuation_or_symbol)
-  phrases = parts.map(part => search.words_of(part))
-  match phrases.last_where(words => words == ["DAY"] or words == ["NIGHT"]) {
-    some(time) => time == ["NIGHT"]
-    none => phrases.any(words => words.has("NIGHT"))
-  }
-}
-
-table customary_color(is_exterior: Bool, is_night: Bool) -> u8 {
-  false | false => 255  // white
-  true  | false => 229  // yellow
-  false | true  => 153  // blue
-  true  | true  => 151  // green
 }
 
 fn draw_day_list(edit frame: Frame, app: App) {

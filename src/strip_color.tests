@@ -1,5 +1,5 @@
 test "a night club by day has a day strip" {
-  expect strip_color("INT. NIGHT CLUB - DAY") == strip_color("INT. KITCHEN - DAY")
+  expect of("INT. NIGHT CLUB - DAY") == of("INT. KITCHEN - DAY")
 }
 
 test "a strip's color follows its time of day, whatever the place is called" {
@@ -9,12 +9,12 @@ test "a strip's color follows its time of day, whatever the place is called" {
   gap = each(" - ", "-", " – ", ". ")
   remark = each("", ".", " (LATER)", " - DAY 3")
   set = "{side} {place}{gap}{time}{remark}"
-  expect strip_color(set) == color and strip_color(set.lower_ascii()) == color
+  expect of(set) == color and of(set.lower_ascii()) == color
 }
 
 test "a time of day needn't stand alone" {
   set = each("INT. HALL NIGHT", "INT. HALL - LATE NIGHT", "INT. HALL - NIGHT 2")
-  expect strip_color(set) == strip_color("INT. HALL - NIGHT")
+  expect of(set) == of("INT. HALL - NIGHT")
 }
 
 test "NIGHT is a word whatever punctuation touches it, but not inside another word" {
@@ -30,7 +30,7 @@ test "NIGHT is a word whatever punctuation touches it, but not inside another wo
     ("EXT. PIER - NIGHT (DAY 3)", green),
     ("INT. NIGHT CLUB - DAY 2", blue),
   )
-  expect strip_color(set) == color
+  expect of(set) == color
 }
 
 table SetWord | text: Str {
@@ -69,5 +69,5 @@ test "a strip's time goes by its set's words, whatever is between them" (
     pieces.any(piece => piece.0 is :night)
   }
 
-  expect strip_color(set) == if is_night { 153 } else { 255 }
+  expect of(set) == if is_night { 153 } else { 255 }
 }
