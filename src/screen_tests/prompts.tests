@@ -88,3 +88,11 @@ test "with every part too long, a swap's prompt and both messages still fit in 2
     expect lines.any(line => line.starts_with(start))
   }
 }
+
+test "a warning of who's away takes at most three lines for a send, and eight for a swap" {
+  (opening, line_count) = each((enter, 3), (swap_from(0), 8))
+  cast = List.filled_by(200, at => "{at + 1}").join(" ")
+  var screen = Screen.new(board_text.read("day Mon\n1 | Hall | {cast} | 1\nday Tue\naway {cast}"))
+  lines = screen.press(opening + "tue").lines()
+  expect lines[23 - line_count].starts_with("Away: cast 1,") and lines[22].ends_with("…")
+}
