@@ -92,7 +92,8 @@ pub spec fn Board.is_same_as(self, other: Board) -> Bool {
     and every strip: Id<Scene> { @homes.owner_of(strip) == other.homes.owner_of(strip) }
 }
 
-// Compares all that neither a move nor a lock changes.
+// Compares the scenes, the characters, and the notes on the board and the shelf. It leaves out
+// where the strips are, which moves and swaps change, and the days, which locks and away days do.
 pub spec fn Board.has_same_contents(self, other: Board) -> Bool {
   identical(self, Board { ..other, days: @days, homes: @homes, order: @order })
 }

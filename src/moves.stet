@@ -91,40 +91,18 @@ pub fn Board.move(edit self, move: Move) -> Move {
   require @scenes.has(move.strip) and @has_place(move.to) and move.at < @order.size
 
   // A move is refused only by a lock that's in its way, and then nothing changes.
-  claim fails == any day: Id<Day> {
-    (old self).is_locked(day)
-      and (old self).is_on_route(day, (old self).place_of(move.strip), move.to)
-  }
-
+  claim fails == (old self).is_blocked(move.strip, move.to)
   claim if fails { identical(self, old self) }
 
-  // The strip goes where it was sent, and nothing else changes.
+  // The strip goes where it was sent, and nothing else changes. The way back is open, is for the
+  // same strip, and ends on the same board.
   claim if succeeds {
-    @place_of(move.strip) == move.to and @order[move.at] == move.strip
+    (old self).move_leads_to(move, self)
+      and result.strip == move.strip
+      and @move_leads_to(result, old self)
   }
 
-  claim every other: Id<Scene> {
-    other == move.strip or @place_of(other) == (old self).place_of(other)
-  }
-
-  claim @order.filter(other => other != move.strip)
-    == (old @order).filter(other => other != move.strip)
-  claim identical(self, Board { ..old self, homes: @homes, order: @order })
-
-  // The move that's returned leads back to where the strip was, among the same other strips.
-  claim if succeeds {
-    result.strip == move.strip
-      and result.to == (old self).place_of(move.strip)
-      and result.at < @order.size
-      and (old @order)[result.at] == move.strip
-      and without(@order, move.at) == without(old @order, result.at)
-  }
-
-  // So the way back is open, and ends on the same board.
-  claim if succeeds {
-    (old self).move_leads_to(move, self) and @move_leads_to(result, old self)
-  }
-
+  // This is the harm that a lock is there to prevent, put without `is_blocked`.
   // No locked day gains or loses a strip, and no strip that was before one is now after it, or the
   // other way round.
   claim every day: Id<Day> {
@@ -156,10 +134,6 @@ pub fn Board.move(edit self, move: Move) -> Move {
   }
 
   Move { strip: move.strip, to: from, at: was_at }
-}
-
-pub spec fn without(order: [Id<Scene>], at: Int) -> [Id<Scene>] {
-  if 0 <= at < order.size { order[..at] + order[at + 1..] } else { order }
 }
 
 proof fn others_keep_their_order(order: [Id<Scene>], at: Int, strip: Id<Scene>) {
