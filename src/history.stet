@@ -3,6 +3,8 @@ import idmap { Id }
 import ./board { Board, Day, Move, Place, Scene, Swap }
 import ./rewrite
 
+part history_theorems
+
 pub type Change =
   | move(Move)
   | swap(Swap)
@@ -260,45 +262,4 @@ fn apply(edit board: Board, change: Change, goal: ProofOnly<Board>) -> Change {
 proof fn leads_between_same(change: Change, a: Board, b: Board, same_a: Board, same_b: Board) {
   require change.leads(a, b), a.is_same_as(same_a), b.is_same_as(same_b)
   claim change.leads(same_a, same_b)
-}
-
-// Undoing a move restores the order of every day, and of the shelf, exactly.
-pub fn undo_restores_every_day(take history: History, move: Move, place: Place) -> ProofOnly<Bool> {
-  claim result
-
-  spec before = history.board
-  history.move(move) catch _ { return proof_only(true) }
-  was_undone = history.undo() is not none
-
-  // The order of all strips and each strip's place are both as they were, so each day is too.
-  spec after = history.board
-  proof filter_same(
-    before.order,
-    strip => after.place_of(strip) == place,
-    strip => before.place_of(strip) == place,
-  )
-  proof_only(was_undone and after.strips_in(place) == before.strips_in(place))
-}
-
-// Whatever has been done, undoing it all brings back the first board.
-pub fn undo_reaches_the_first_board(take history: History) -> ProofOnly<Bool> {
-  claim result
-  claim terminates
-
-  spec first = history.versions()[0]
-  loop {
-    invariant identical(history.versions()[0], first)
-    decreases history.now()
-
-    if history.undo() is none { return proof_only(history.board.is_same_as(first)) }
-  }
-}
-
-// No lock stands in the way of taking a move back.
-pub fn a_move_can_be_taken_back(take board: Board, move: Move) -> Bool {
-  claim result
-
-  back = board.move(move) catch _ { return true }
-  _ = board.move(back) catch _ { return false }
-  true
 }
