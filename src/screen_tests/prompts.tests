@@ -1,6 +1,6 @@
 // An open prompt stays in sight, whatever else is said.
 import ../board_text
-import ../keyboard { backspace, delete, down, enter, lock, redo, undo }
+import ../keyboard { backspace, delete, down, enter, lock, redo, undo, up }
 import ../keys
 import ../samples
 import ./rig { Screen, rainy_screen, swap_from }
@@ -95,4 +95,9 @@ test "a warning of who's away takes at most three lines for a send, and eight fo
   var screen = Screen.new(board_text.read("day Mon\n1 | Hall | {cast} | 1\nday Tue\naway {cast}"))
   lines = screen.press(opening + "tue").lines()
   expect lines[23 - line_count].starts_with("Away: cast 1,") and lines[22].ends_with("…")
+}
+
+test "↑ goes round from the first day that matches to the last" {
+  var screen = Screen.new(samples.board_with_days(["Sat", "Tue", "Thu"]))
+  expect screen.press(each(enter, swap_from(0)) + "t" + up).contains("3 of 3  → Sat")
 }
