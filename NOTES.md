@@ -74,7 +74,8 @@ These are the ones that neither SPEC.md nor README.md gives.
 
 **Edits**
 - An edit obeys the locks that the board had when the editor opened, even one that the edit takes
-  off. It can change the sets, cast, lengths and notes of a locked day's scenes, and who's away then.
+  off. It can change the sets, cast, lengths and notes of a locked day's scenes, and who's away
+  that day.
 - Each edit is compared only with the board before it. A day's name that differs in more than case,
   if only by an accent or the kind of apostrophe, is a new name.
 - Deleting a strip's line removes the scene, and so does renumbering it, which also adds another.
